@@ -1,0 +1,16 @@
+// The price list: the services that an estimator can pick for a room.
+import json { Json }
+import server/db { Tx }
+import server/http { Anyone }
+import server/verbs { Verbs }
+import ./access { Rate }
+
+pub fn add_routes(edit router: http.Router<()>) { router.query("GET /api/rates", list_rates) }
+
+pub fn all(edit tx: Tx) -> List<Rate> {
+  tx.all<Rate>("select * from {access.rates()} order by lower(name), id")
+}
+
+data PriceList is Json { items: List<Rate> }
+
+fn list_rates(_: Anyone, edit tx: Tx) -> PriceList { PriceList { items: all(edit tx) } }
