@@ -1,0 +1,89 @@
+// Turns rooms into a bill: a line for each room, and their total.
+must not panic
+
+import ./area { Corner, HalfSqInches }
+import ./outline { Outline }
+
+pub const max_rooms = 200
+pub type CentsPerSqFt = Int where 0 <= it <= 100_000
+
+// The most that the largest area can cost at the highest rate, rounded up.
+pub type RoomCents = Int where 0 <= it <= 2_000_000_000_000_000
+
+pub const halves_per_sq_ft = 2 * 12 * 12
+
+// Returns the exact area times the rate, to the nearest cent. Half a cent goes up.
+pub fn price(floor: HalfSqInches, rate: CentsPerSqFt) -> RoomCents {
+  claim is_nearest_cent(result, floor, rate)
+
+  (floor * rate + halves_per_sq_ft / 2) / halves_per_sq_ft
+}
+
+// A square foot is 288 half square inches, so 144 here is half a cent.
+pub spec fn is_nearest_cent(cents: Int, floor: Int, rate: Int) -> Bool {
+  -144 < 288 * cents - floor * rate <= 144
+}
+
+pub proof fn less_floor_never_costs_more(
+  small: HalfSqInches,
+  large: HalfSqInches,
+  rate: CentsPerSqFt,
+) {
+  require small <= large
+  claim price(small, rate) <= price(large, rate)
+}
+
+pub data Room { name: Text, outline: Outline, service: Text, cents_per_sq_ft: CentsPerSqFt }
+
+// A room as it's saved and printed. It has its own copy of the rate, which may change later.
+pub data Line {
+  name: Text,
+  corners: List<Corner>,
+  half_sq_inches: HalfSqInches,
+  service: Text,
+  cents_per_sq_ft: CentsPerSqFt,
+  price_cents: RoomCents,
+}
+
+pub spec fn Line.is_for(self, room: Room) -> Bool {
+  @name == room.name
+    and @corners == room.outline.corners
+    and outline.is_room(@corners)
+    and @half_sq_inches == area.shoelace(@corners).abs()
+    and @service == room.service
+    and @cents_per_sq_ft == room.cents_per_sq_ft
+    and is_nearest_cent(@price_cents, @half_sq_inches, @cents_per_sq_ft)
+}
+
+pub type Bill { pub readonly lines: List<Line>, pub readonly total_cents: Int }
+  claim @total_cents == @lines.sum(line => line.price_cents)
+
+pub fn Bill.of_lines(take lines: List<Line>) -> Bill {
+  require lines.size <= max_rooms
+  claim result.lines == old lines
+
+  total_cents = lines.sum(line => line.price_cents)
+  Bill { lines, total_cents }
+}
+
+pub fn Bill.of_rooms(rooms: [Room]) -> Bill {
+  require rooms.size <= max_rooms
+  claim result.lines.size == rooms.size
+  claim every at, room in rooms { result.lines[at].is_for(room) }
+
+  Bill.of_lines(rooms.map(line_for))
+}
+
+fn line_for(room: Room) -> Line {
+  claim result.is_for(room)
+
+  floor = room.outline.half_sq_inches()
+  Line {
+    name: room.name,
+    corners: room.outline.corners,
+    half_sq_inches: floor,
+    service: room.service,
+    cents_per_sq_ft: room.cents_per_sq_ft,
+    price_cents: price(floor, room.cents_per_sq_ft),
+  }
+}
