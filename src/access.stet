@@ -6,6 +6,13 @@ import sql { Row }
 import server/row_ids { Id }
 import server/tables
 
+// ## Callers
+
+// In order of rank, since the library knows a role by its number. A handler that takes a Staff is
+// for the office and the admin.
+pub type Role = estimator | office | admin
+pub Role is Json
+
 // ## Rates
 // The firm's price list.
 

@@ -1,5 +1,14 @@
-// The tables.
+// The tables, and how accounts work.
 import server/db
+import server/idempotency_sql
+import server/members
+import server/members_sql
+import server/session_sql
+
+// Sessions are cookies, since quotes are printed from a browser.
+pub const accounts: members_sql.Accounts = members_sql.Accounts {
+  options: members.Options { token_transport: :cookie },
+}
 
 pub type Migrations {}
 
@@ -9,6 +18,9 @@ pub Migrations is db.Schema {
   steps = [
     // Another app has another id, so neither starts on the other's database.
     db.app_id("c144b822c85157bb"),
+    members_sql.create_table,
+    session_sql.create_table,
+    idempotency_sql.create_table,
     db.step(
       "create_rate",
       """

@@ -4,14 +4,20 @@
 import cores
 import settings
 import system
-import server/auth
 import server/config
 import server/db { Db }
 import server/http
-import ./database
+import server/members
+import server/members_sql
+import server/session
+import server/session_sql
+import ./access { Role }
+import ./database { accounts }
+import ./people
 import ./rates
 
-fn add_routes(edit router: http.Router<()>) {
+fn add_routes(edit router: http.Router<Text>) {
+  people.add_routes(edit router)
   rates.add_routes(edit router)
   router.health("/healthz", () => true)
 }
@@ -21,17 +27,27 @@ fn main() {
   system.private_file_modes()  // so that this machine's other users can't read what it saves
   host = settings.host("HOST") else "127.0.0.1"
   port = settings.port("PORT") else 8080
-  http_config = http.Config { max_body: 65_536 }
+  http_config = http.Config { max_body: 65_536, staff_role: Int(Role.office) }
 
   // Check the settings first, since a migration can't be undone.
   http_config.validate(host)
 
   var opened = db.open_from_settings(db.all_serializable())
   opened.migrate<database.Migrations>()
+  with Db = opened {
+    members.add_admin_from_env("ADMIN_NAME", "ADMIN_PASSWORD", accounts, Int(Role.admin))
+  }
 
   cores.each(config.core_count(port), _ => {
-    with Db = opened {
-      http.serve(host, port, http_config, auth.no_sign_in, http.json_errors, add_routes)
+    with Db = opened, session.Sessions = session_sql.in_db() {
+      http.serve(
+        host,
+        port,
+        http_config,
+        request => members_sql.identify_caller(request, accounts),
+        http.json_errors,
+        add_routes,
+      )
     }
   })
 }

@@ -1,14 +1,36 @@
-// Scenes run the real server beside an empty database, on a simulated network and clock.
+// Scenes run the real server beside an empty database, on a simulated network and clock. These are
+// the steps that each module's scenes share.
+import json
 import server/db { Schema }
-import server/scenarios { anonymous }
+import server/scenarios { Reply, TestClient, anonymous, as_user }
 import server/test_db
 
-with scenarios
+pub fn with_server(scene: fn()) {
+  settings: [Str] = ["ADMIN_NAME=admin", "ADMIN_PASSWORD=admin-password"]
+  test_db.run(main, database.Migrations.steps, settings: settings, scene)
+}
 
-fn with_server(scene: fn()) { test_db.run(main, database.Migrations.steps, scene) }
+pub fn try_login(name: Str, password: Str) -> Reply {
+  anonymous().post("/api/login", json.object().put("name", name).put("password", password).finish())
+}
 
-test "the price list starts empty" {
+pub fn logged_in(name: Str) -> TestClient {
+  as_user(name).with_login(try_login(name, "{name}-password"))
+}
+
+pub fn try_hiring(staff: TestClient, name: Str, role: Str) -> Reply {
+  body = json.object().put("name", name).put("password", "{name}-password").put("role", role)
+  staff.post("/api/people", body.finish())
+}
+
+pub fn hired(name: Str, role: Str = "estimator") -> TestClient {
+  expect try_hiring(logged_in("admin"), name, role).status() == 201
+  logged_in(name)
+}
+
+test "the price list starts empty, and is only for those who are signed in" with scenarios {
   with_server(() => {
-    expect anonymous().get("/api/rates").int_at("items.size") == 0
+    expect hired("ann").get("/api/rates").int_at("items.size") == 0
+    expect anonymous().get("/api/rates").status() == 401
   })
 }

@@ -1,0 +1,65 @@
+import server/scenarios { as_user }
+import ./main { try_hiring, hired, logged_in, try_login, with_server }
+
+with scenarios
+
+test "an estimator signs in with their password, and signs out" {
+  with_server(() => {
+    ann = hired("ann")
+    expect try_login("ann", "ann-password").text_at("role") == "estimator"
+    expect try_login("ann", "bob-password").status() == 401
+    expect ann.post("/api/logout", "").status() == 204
+    expect ann.get("/api/rates").status() == 401
+  })
+}
+
+test "only staff add people, and not above their own rank" {
+  with_server(() => {
+    (ann, olga) = (hired("ann"), hired("olga", "office"))
+    expect try_hiring(ann, "bob", "estimator").status() == 403
+    expect try_hiring(olga, "bob", "admin").status() == 403
+    expect try_hiring(olga, "bob", "estimator").status() == 201
+    expect try_hiring(olga, "Bob", "estimator").status() == 409
+    expect olga.get("/api/people").int_at("items.size") == 4
+    expect ann.get("/api/people").status() == 403
+  })
+}
+
+test "a new password needs the old one, and ends the other sessions" {
+  with_server(() => {
+    (ann, other) = (hired("ann"), logged_in("ann"))
+    expect ann.post("/api/password", `{"old_password":"a guess","password":"only ann knows"}`)
+        .status()
+      == 403
+    changed =
+      ann.post("/api/password", `{"old_password":"ann-password","password":"only ann knows"}`)
+    expect as_user("ann").with_login(changed).get("/api/rates").status() == 200
+    expect other.get("/api/rates").status() == 401
+    expect try_login("ann", "only ann knows").status() == 200
+  })
+}
+
+test "the office resets an estimator's password, but not the admin's" {
+  with_server(() => {
+    (ann, olga) = (hired("ann"), hired("olga", "office"))
+    people = olga.get("/api/people")
+    (admin_id, ann_id) = (people.text_at("items.0.id"), people.text_at("items.1.id"))
+    body = `{"password":"a fresh start"}`
+    expect olga.put("/api/people/{admin_id}/password", body).status() == 403
+    expect olga.put("/api/people/{ann_id}/password", body).status() == 204
+    expect ann.get("/api/rates").status() == 401
+    expect try_login("ann", "a fresh start").status() == 200
+  })
+}
+
+test "someone who is disabled is signed out, and stays out until they're enabled" {
+  with_server(() => {
+    (ann, admin) = (hired("ann"), logged_in("admin"))
+    path = "/api/people/{admin.get("/api/people").text_at("items.1.id")}/disabled"
+    expect admin.put(path, `{"disabled":true}`).status() == 204
+    expect ann.get("/api/rates").status() == 401
+    expect try_login("ann", "ann-password").status() == 403
+    expect admin.put(path, `{"disabled":false}`).status() == 204
+    expect try_login("ann", "ann-password").status() == 200
+  })
+}
