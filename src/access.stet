@@ -3,8 +3,10 @@
 
 import json { Json }
 import sql { Row }
+import server/http { Staff }
 import server/row_ids { Id }
 import server/tables
+import ./pricing { CentsPerSqFt }
 
 // ## Callers
 
@@ -17,7 +19,7 @@ pub Role is Json
 // The firm's price list.
 
 pub type Rates {}
-pub data Rate is Json, Row { id: Id<Rates>, name: Text, cents_per_sq_ft: Int }
+pub data Rate is Json, Row { id: Id<Rates>, name: Text, cents_per_sq_ft: CentsPerSqFt }
 
 Rates is tables.Unowned {
   name = "rate"
@@ -30,3 +32,7 @@ pub Rates is row_ids.Table {
 }
 
 pub fn rates() -> sql.Rows<Rate> { Rates.readable() }
+
+pub fn rates_for_staff(staff: Staff<Text>) -> sql.Writable<Rates, sql.Everyone> {
+  Rates.whole().for_staff(staff)
+}

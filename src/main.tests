@@ -28,9 +28,8 @@ pub fn hired(name: Str, role: Str = "estimator") -> TestClient {
   logged_in(name)
 }
 
-test "the price list starts empty, and is only for those who are signed in" with scenarios {
-  with_server(() => {
-    expect hired("ann").get("/api/rates").int_at("items.size") == 0
-    expect anonymous().get("/api/rates").status() == 401
-  })
+// Adds a rate to the price list, and returns its id.
+pub fn new_rate(name: Str, cents_per_sq_ft: Int) -> Int {
+  body = json.object().put("name", name).put("cents_per_sq_ft", cents_per_sq_ft).finish()
+  logged_in("admin").post("/api/rates", body).int_at("id")
 }

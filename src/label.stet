@@ -1,0 +1,13 @@
+// A line of text that people type, such as a customer's name or a room's.
+import unicode
+
+pub type Label = Text where is_label(it), "must be one line of 1 to 200 characters"
+
+fn is_label(text: Str) -> Bool {
+  text.char_count() <= 200
+    and not unicode.trim(text).is_empty()
+    and text.chars.all(c => not c is '\0'..='\x1f' | '\x7f')
+}
+
+expect Label.of("Müller & Sons") is not none
+expect Label.of(each("", " ", "\u{a0}", "a\0b", "a\nb", "a".repeat(201))) is none
