@@ -3,7 +3,7 @@
 
 import json { Json }
 import sql { Row }
-import server/http { Staff }
+import server/http { MaybeStaff, SignedIn, Staff }
 import server/row_ids { Id }
 import server/tables
 import ./pricing { CentsPerSqFt }
@@ -35,4 +35,49 @@ pub fn rates() -> sql.Rows<Rate> { Rates.readable() }
 
 pub fn rates_for_staff(staff: Staff<Text>) -> sql.Writable<Rates, sql.Everyone> {
   Rates.whole().for_staff(staff)
+}
+
+// ## Quotes
+// Each belongs to the estimator who made it, and its lines go with it.
+
+pub type Quotes {}
+
+Quotes is tables.OfMember {
+  name = "quote"
+  member_column = "estimator_id"
+}
+
+pub Quotes is row_ids.Table {
+  Key = Int
+  fn column() -> row_ids.Column { Quotes.whole().ids_in("id") }
+}
+
+pub type Lines {}
+
+Lines is tables.OfParent {
+  Parent = Quotes
+  name = "quote_line"
+  parent_column = "quote_id"
+}
+
+pub fn own_quotes(estimator: SignedIn<Text>) -> sql.Writable<Quotes> {
+  Quotes.writable(estimator.owner())
+}
+
+pub fn lines_of_own_quote(estimator: SignedIn<Text>, quote_id: Int) -> sql.Writable<Lines> {
+  Lines.under(own_quotes(estimator).as_parents()).writable().under_parent(quote_id)
+}
+
+// The office sees everyone's quotes, and an estimator only their own.
+pub fn visible_quotes(user: MaybeStaff<Text>) -> sql.Rows<Quotes> {
+  if user.staff is some(staff) { return Quotes.whole().for_staff(staff).read_only() }
+  Quotes.readable(user.caller.owner())
+}
+
+pub fn visible_lines(user: MaybeStaff<Text>) -> sql.Rows<Lines> {
+  if user.staff is some(staff) {
+    return Lines.whole(Quotes.whole()).for_staff(staff).read_only()
+  }
+
+  Lines.under(own_quotes(user.caller).as_parents()).readable()
 }

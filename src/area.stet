@@ -31,6 +31,10 @@ pub fn half_sq_inches(corners: [Corner]) -> HalfSqInches {
   sum.abs()
 }
 
+pub type SqInches = Decimal(1)
+
+pub fn in_sq_inches(halves: HalfSqInches) -> SqInches { SqInches.units(halves * 5) }
+
 // The formula as a textbook has it, which is twice the area, and negative for a clockwise walk.
 pub spec fn shoelace(corners: [Corner]) -> Int {
   range_list(0, corners.size).sum(i => term(corners, i))

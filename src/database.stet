@@ -1,5 +1,6 @@
 // The tables, and how accounts work.
 import server/db
+import server/db_rules
 import server/idempotency_sql
 import server/members
 import server/members_sql
@@ -31,5 +32,36 @@ pub Migrations is db.Schema {
         create unique index rate_named_once on rate (lower(name))
         """,
     ),
+    db.step(
+      "create_quote",
+      """
+        create table quote (
+          id bigserial primary key,
+          estimator_id text not null references st_member,
+          estimator text not null,
+          customer text not null,
+          address text,
+          date date not null,
+          total_cents bigint not null);
+        create index quote_by_estimator on quote (estimator_id, id);
+        create table quote_line (
+          quote_id bigint not null references quote on delete cascade,
+          position integer not null check (position between 1 and 200),
+          name text not null,
+          outline jsonb not null,
+          half_sq_inches bigint not null check (half_sq_inches > 0),
+          service text not null,
+          cents_per_sq_ft integer not null,
+          price_cents bigint not null check (price_cents >= 0),
+          primary key (quote_id, position))
+        """,
+    ),
+    db_rules.always(
+      "quote_adds_up",
+      "quote",
+      "total_cents = (select sum(price_cents) from quote_line where quote_id = quote.id)",
+    ),
+    db_rules.on_update("quote_is_final", "quote", "false"),
+    db_rules.on_update("quote_line_is_final", "quote_line", "false"),
   ]
 }

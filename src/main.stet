@@ -13,12 +13,16 @@ import server/session
 import server/session_sql
 import ./access { Role }
 import ./database { accounts }
+import ./failures
+import ./firm
 import ./people
+import ./quote_api
 import ./rates
 
 fn add_routes(edit router: http.Router<Text>) {
   people.add_routes(edit router)
   rates.add_routes(edit router)
+  quote_api.add_routes(edit router)
   router.health("/healthz", () => true)
 }
 
@@ -27,6 +31,7 @@ fn main() {
   system.private_file_modes()  // so that this machine's other users can't read what it saves
   host = settings.host("HOST") else "127.0.0.1"
   port = settings.port("PORT") else 8080
+  our_firm = firm.from_settings()
   http_config = http.Config { max_body: 65_536, staff_role: Int(Role.office) }
 
   // Check the settings first, since a migration can't be undone.
@@ -39,13 +44,15 @@ fn main() {
   }
 
   cores.each(config.core_count(port), _ => {
-    with Db = opened, session.Sessions = session_sql.in_db() {
+    with Db = opened,
+        session.Sessions = session_sql.in_db(),
+        settings.Given = settings.give(our_firm) {
       http.serve(
         host,
         port,
         http_config,
         request => members_sql.identify_caller(request, accounts),
-        http.json_errors,
+        failures.respond,
         add_routes,
       )
     }

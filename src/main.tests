@@ -6,7 +6,12 @@ import server/scenarios { Reply, TestClient, anonymous, as_user }
 import server/test_db
 
 pub fn with_server(scene: fn()) {
-  settings: [Str] = ["ADMIN_NAME=admin", "ADMIN_PASSWORD=admin-password"]
+  settings: [Str] = [
+    "ADMIN_NAME=admin",
+    "ADMIN_PASSWORD=admin-password",
+    "FIRM_NAME=Spotless & Co",
+    "TZ=PST8",
+  ]
   test_db.run(main, database.Migrations.steps, settings: settings, scene)
 }
 
@@ -32,4 +37,24 @@ pub fn hired(name: Str, role: Str = "estimator") -> TestClient {
 pub fn new_rate(name: Str, cents_per_sq_ft: Int) -> Int {
   body = json.object().put("name", name).put("cents_per_sq_ft", cents_per_sq_ft).finish()
   logged_in("admin").post("/api/rates", body).int_at("id")
+}
+
+// 10 by 12 feet.
+pub const bedroom: [(Int, Int)] = [(0, 0), (120, 0), (120, 144), (0, 144)]
+
+// 15 by 20 feet, less a corner of 5 by 8.
+pub const l_shape: [(Int, Int)] = [(0, 0), (180, 0), (180, 144), (120, 144), (120, 240), (0, 240)]
+
+pub const bow_tie: [(Int, Int)] = [(0, 0), (120, 144), (120, 0), (0, 144)]
+
+pub fn room_json(name: Str, rate_id: Int, points: [(Int, Int)]) -> Text {
+  corners = points.map(((x, y)) => "\{\"x\":{x},\"y\":{y}}").join(",")
+  "\{\"name\":{json.quote(name)},\"rate_id\":{rate_id},\"corners\":[{corners}]}"
+}
+
+pub fn post_quote(estimator: TestClient, customer: Str, rooms: [Text]) -> Reply {
+  estimator.post(
+    "/api/quotes",
+    "\{\"customer\":{json.quote(customer)},\"rooms\":[{rooms.join(",")}]}",
+  )
 }

@@ -144,6 +144,15 @@ fn find_pair(corners: [Corner], wanted: Contact) -> EdgePair? {
   none
 }
 
+pub table Flaw.code(self) -> Literal {
+  :too_few_corners    => "too_few_corners"
+  :too_many_corners   => "too_many_corners"
+  :edges_cross(_)     => "edges_cross"
+  :edges_touch(_)     => "edges_touch"
+  :repeated_corner(_) => "repeated_corner"
+  :no_area            => "no_area"
+}
+
 pub Flaw is Shown {
   fn text(self) -> Text {
     match self {

@@ -1,0 +1,107 @@
+// The JSON routes for quotes.
+import error
+import json { Json }
+import time { Date }
+import server/db { Tx }
+import server/http { Created, MaybeStaff, SignedIn }
+import server/row_ids { Id }
+import server/verbs { Verbs }
+import ./access { Quotes, Rate }
+import ./area { Corner }
+import ./label { Label }
+import ./outline { Outline }
+import ./pricing { Line, Room, max_rooms }
+import ./quotes { Job, Quote }
+import ./rates
+
+pub fn add_routes(edit router: http.Router<Text>) {
+  router.with(quotes.largest_job, group => group.change("POST /api/quotes", add_quote))
+  router.query("GET /api/quotes/:id", show_quote)
+}
+
+data NewRoom is Json { name: Label, rate_id: Int, corners: List<Corner> }
+type NewRooms = List<NewRoom> where 1 <= it.size <= max_rooms, "must have 1 to 200 rooms"
+data NewQuote is Json { customer: Label, address: Label?, rooms: NewRooms }
+
+fn add_quote(estimator: SignedIn<Text>, edit tx: Tx, new: NewQuote) -> Created<QuoteReply> {
+  price_list = rates.all(edit tx)
+  rooms = List.filled_by(new.rooms.size, at => checked_room(at + 1, new.rooms[at], price_list))
+  job = Job { customer: new.customer, address: new.address, rooms }
+  Created(reply(quotes.issue(estimator, edit tx, job)))
+}
+
+fn checked_room(number: Int, new: NewRoom, price_list: [Rate]) -> Room {
+  rate = price_list.first_where(rate => rate.id.value == new.rate_id) else fail refusal(
+    error.new(422, code: "unknown_rate"),
+    number,
+    new,
+    "its rate isn't on the price list",
+  )
+  checked = Outline(outline.without_closing_corner(new.corners)) catch flaw {
+    fail refusal(error.new(422, code: "{flaw.code()}"), number, new, "{flaw}")
+  }
+
+  Room {
+    name: new.name,
+    outline: checked,
+    service: rate.name,
+    cents_per_sq_ft: rate.cents_per_sq_ft,
+  }
+}
+
+fn refusal(take e: error.Error, number: Int, room: NewRoom, why: Text) -> error.Error {
+  values: List<(Text, Text)> = [("number", "{number}"), ("name", room.name), ("why", why)]
+  error.with_sentence(e, `Room {number} ({name}): {why}.`, values)
+}
+
+fn show_quote(user: MaybeStaff<Text>, edit tx: Tx, id: Int) -> QuoteReply {
+  reply(quotes.load(user, edit tx, id))
+}
+
+data QuoteReply is Json {
+  id: Id<Quotes>,
+  customer: Text,
+  address: Text?,
+  date: Date,
+  estimator: Text,
+  rooms: List<RoomReply>,
+  total_cents: Int,
+}
+
+// The rooms are part of the quote, and are only ever deleted with it.
+QuoteReply is row_ids.Searchable { skip rooms }
+
+data RoomReply is Json {
+  name: Text,
+  corners: List<Corner>,
+  area_sq_in: area.SqInches,
+  service: Text,
+  cents_per_sq_ft: Int,
+  price_cents: Int,
+}
+
+fn reply(quote: Quote) -> QuoteReply {
+  claim result.total_cents == result.rooms.sum(room => room.price_cents)
+
+  heading = quote.heading
+  QuoteReply {
+    id: heading.id,
+    customer: heading.customer,
+    address: heading.address,
+    date: heading.date,
+    estimator: heading.estimator,
+    rooms: quote.bill.lines.map(room_reply),
+    total_cents: quote.bill.total_cents,
+  }
+}
+
+fn room_reply(line: Line) -> RoomReply {
+  RoomReply {
+    name: line.name,
+    corners: line.corners,
+    area_sq_in: area.in_sq_inches(line.half_sq_inches),
+    service: line.service,
+    cents_per_sq_ft: line.cents_per_sq_ft,
+    price_cents: line.price_cents,
+  }
+}

@@ -1,0 +1,88 @@
+import server/scenarios { anonymous, wait }
+import server/test_db
+import ./main {
+  bedroom, bow_tie, hired, l_shape, logged_in, new_rate, post_quote, room_json, with_server,
+}
+
+with scenarios
+
+test "a quote has each room's area and price, and their total" {
+  with_server(() => {
+    (ann, steam, dry) = (hired("ann"), new_rate("Steam", 35), new_rate("Dry", 50))
+    made = post_quote(ann, "Smith", [
+      room_json("Bedroom", steam, bedroom),
+      room_json("Lounge", dry, l_shape.reversed()),
+      room_json("Nook", steam, [(0, 0), (25, 0), (0, 25), (0, 0)]),
+    ])
+
+    expect made.status() == 201 and made.text_at("estimator") == "ann"
+    expect [0, 1, 2].map(i => made.json_at("rooms.{i}.area_sq_in"))
+      == ["17280.0", "37440.0", "312.5"]
+    expect [0, 1, 2].map(i => made.int_at("rooms.{i}.price_cents")) == [4200, 13_000, 76]
+    expect made.int_at("total_cents") == 17_276
+    expect ann.get("/api/quotes/{made.int_at("id")}").body == made.body
+  })
+}
+
+test "a job with a crossed outline is rejected by name, and nothing of it is saved" {
+  with_server(() => {
+    (ann, steam) = (hired("ann"), new_rate("Steam", 35))
+    refused = post_quote(ann, "Smith", [
+      room_json("Bedroom", steam, bedroom),
+      room_json("Den \{why}", steam, bow_tie),
+    ])
+    expect refused.status() == 422 and refused.text_at("code") == "edges_cross"
+    expect refused.text_at("error")
+      == "Room 2 (Den \{why}): edge 1 from (0, 0) to (120, 144) crosses edge 3 from (120, 0) to (0, 144)."
+    expect test_db.rows("select id from quote").is_empty()
+  })
+}
+
+test "a job needs rooms, known rates, and corners in whole inches" {
+  with_server(() => {
+    (ann, steam) = (hired("ann"), new_rate("Steam", 35))
+    good = room_json("Den", steam, bedroom)
+    expect post_quote(ann, "Smith", []).status() == 400
+    expect post_quote(ann, "Smith", List.filled(201, good)).status() == 400
+    expect post_quote(ann, "Sm\0ith", [good]).status() == 400
+    expect post_quote(ann, "Smith", [good.replace("120", "120.5")]).status() == 400
+    expect post_quote(ann, "Smith", [good.replace("120", "100001")]).status() == 400
+    expect post_quote(ann, "Smith", [room_json("Den", steam + 1, bedroom)]).text_at("code")
+      == "unknown_rate"
+    expect post_quote(ann, "Smith", [room_json("Den", steam, [])]).text_at("code")
+      == "too_few_corners"
+    expect post_quote(anonymous(), "Smith", [good]).status() == 401
+  })
+}
+
+test "a quote stays the same when its rate is changed or deleted" {
+  with_server(() => {
+    (ann, admin, steam) = (hired("ann"), logged_in("admin"), new_rate("Steam", 35))
+    made = post_quote(ann, "Smith", [room_json("Den", steam, bedroom)])
+    expect admin.put("/api/rates/{steam}", `{"name":"Hot","cents_per_sq_ft":99}`).status() == 200
+    expect post_quote(ann, "Smith", [room_json("Den", steam, bedroom)]).int_at("total_cents")
+      == 11_880
+    expect admin.delete("/api/rates/{steam}").status() == 204
+    expect ann.get("/api/quotes/{made.int_at("id")}").body == made.body
+  })
+}
+
+test "the office can open an estimator's quote, and another estimator can't" {
+  with_server(() => {
+    made = post_quote(hired("ann"), "Smith", [room_json("Den", new_rate("Steam", 35), bedroom)])
+    path = "/api/quotes/{made.int_at("id")}"
+    expect hired("olga", "office").get(path).body == made.body
+    expect hired("bob").get(path).status() == 404
+  })
+}
+
+// The clock starts at 09:00 UTC on 2027-03-01, and the firm is eight hours behind that.
+test "a quote is dated by the firm's own clock" {
+  with_server(() => {
+    (ann, rooms) = (hired("ann"), [room_json("Den", new_rate("Steam", 35), bedroom)])
+    wait(22h)
+    expect post_quote(ann, "Smith", rooms).text_at("date") == "2027-03-01"
+    wait(1h)
+    expect post_quote(ann, "Smith", rooms).text_at("date") == "2027-03-02"
+  })
+}

@@ -1,0 +1,102 @@
+// Saves quotes, and reads them back. A quote never changes once it's saved.
+import error
+import json { Json }
+import sql { Row }
+import time { Date }
+import server/db { Tx }
+import server/http { MaybeStaff, SignedIn }
+import server/members_sql
+import server/row
+import server/row_ids { Id }
+import ./access { Quotes }
+import ./area { Corner, HalfSqInches }
+import ./firm
+import ./label { Label }
+import ./pricing { Bill, CentsPerSqFt, Line, Room, RoomCents, max_rooms }
+
+// For the routes that take a job, which may have 200 rooms of 200 corners.
+pub const largest_job: http.Options = http.Options { max_body: 2_000_000, cpu: 2s }
+
+// What an estimator asks to have priced.
+pub data Job { customer: Label, address: Label?, rooms: List<Room> }
+  where 1 <= rooms.size <= max_rooms
+
+pub data Heading is Row {
+  id: Id<Quotes>,
+  customer: Text,
+  address: Text?,
+  date: Date,
+  estimator: Text,
+}
+
+pub data Quote { heading: Heading, bill: Bill }
+
+data LineRow is Row {
+  position: Int,
+  name: Text,
+  outline: json.AsText<SavedOutline>,
+  half_sq_inches: HalfSqInches,
+  service: Text,
+  cents_per_sq_ft: CentsPerSqFt,
+  price_cents: RoomCents,
+}
+
+data SavedOutline { corners: List<Corner> }
+SavedOutline is Json { is_saved = true }
+
+// Prices a job, and saves it as one of the estimator's.
+pub fn issue(estimator: SignedIn<Text>, edit tx: Tx, job: Job) -> Quote {
+  claim if succeeds {
+    result.bill.lines.size == job.rooms.size
+      and every at, room in job.rooms { result.bill.lines[at].is_for(room) }
+  }
+
+  bill = Bill.of_rooms(job.rooms)
+  name = row.required(
+    tx.one<Text>("select name from {members_sql.member_names()} where id = {estimator.id}")
+  )
+  heading = row.required(tx.execute_one<Heading>("""
+    insert into {access.own_quotes(estimator)} (customer, address, date, estimator, total_cents)
+    values ({job.customer}, {job.address}, {firm.today()}, {name}, {bill.total_cents})
+    returning *
+    """))
+
+  rows = List.filled_by(bill.lines.size, at => to_row(at + 1, bill.lines[at]))
+  _ = tx.insert_all(access.lines_of_own_quote(estimator, heading.id.value), rows)
+  Quote { heading, bill }
+}
+
+// Another estimator's quote gets 404, as if it didn't exist. The prices are the saved ones, and the
+// total is their sum. The saved total is only for searches.
+pub fn load(user: MaybeStaff<Text>, edit tx: Tx, id: Int) -> Quote {
+  heading = error.found(tx.find<Heading>(access.visible_quotes(user), id))
+  rows = tx.all<LineRow>(
+    "select * from {access.visible_lines(user)} where quote_id = {id} order by position"
+  )
+  Quote { heading, bill: Bill.of_lines(rows.map(to_line)) }
+}
+
+fn to_row(position: Int, line: Line) -> LineRow {
+  claim to_line(result) == line
+
+  LineRow {
+    position,
+    name: line.name,
+    outline: json.AsText(SavedOutline { corners: line.corners }),
+    half_sq_inches: line.half_sq_inches,
+    service: line.service,
+    cents_per_sq_ft: line.cents_per_sq_ft,
+    price_cents: line.price_cents,
+  }
+}
+
+fn to_line(saved: LineRow) -> Line {
+  Line {
+    name: saved.name,
+    corners: saved.outline.value.corners,
+    half_sq_inches: saved.half_sq_inches,
+    service: saved.service,
+    cents_per_sq_ft: saved.cents_per_sq_ft,
+    price_cents: saved.price_cents,
+  }
+}
