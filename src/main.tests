@@ -52,9 +52,12 @@ pub fn room_json(name: Str, rate_id: Int, points: [(Int, Int)]) -> Text {
   "\{\"name\":{json.quote(name)},\"rate_id\":{rate_id},\"corners\":[{corners}]}"
 }
 
-pub fn post_quote(estimator: TestClient, customer: Str, rooms: [Text]) -> Reply {
-  estimator.post(
-    "/api/quotes",
-    "\{\"customer\":{json.quote(customer)},\"rooms\":[{rooms.join(",")}]}",
-  )
+pub fn post_quote(
+  estimator: TestClient,
+  customer: Str,
+  rooms: [Text],
+  address: Str = "1 Elm Street",
+) -> Reply {
+  heading = "\"customer\":{json.quote(customer)},\"address\":{json.quote(address)}"
+  estimator.post("/api/quotes", "\{{heading},\"rooms\":[{rooms.join(",")}]}")
 }

@@ -1,0 +1,33 @@
+import server/access_test { Customer }
+import server/scenarios
+import ./main { bedroom, hired, logged_in, new_rate, post_quote, room_json, with_server }
+
+fn set_up_estimator(name: Str) -> Customer {
+  estimator = hired(name)
+  rooms = [
+    room_json(
+      "{name}'s den",
+      new_rate("Service {name.size}{Random.below(1_000_000)}", 35),
+      bedroom,
+    ),
+  ]
+  for _ in 0..2 {
+    _ = post_quote(estimator, "{name}'s customer", rooms, "1 {name} Street")
+  }
+
+  Customer {
+    people: [estimator],
+    staff: [logged_in("admin")],
+    staff_only: ["/api/people/*", "POST PUT DELETE /api/rates/*"],
+  }
+}
+
+// This finds each route by itself, including new ones, and fails if one estimator can see or change
+// another's data.
+test "each route keeps estimators apart" with scenarios {
+  set_time_limit(5m)
+  access_test.run(with_server, set_up_estimator, [
+    :shared_reply("GET /api/rates"),
+    :shared_input("POST /api/quotes", "rate_id"),
+  ])
+}
