@@ -15,6 +15,8 @@ fn set_up_estimator(name: Str) -> Customer {
     _ = post_quote(estimator, "{name}'s customer", rooms, "1 {name} Street")
   }
 
+  found = estimator.get("/api/quotes?filter=total%3E1&sort=total&limit=1")
+  _ = estimator.get("/api/quotes?filter=total%3E1&sort=total&after={found.text_at("next")}")
   Customer {
     people: [estimator],
     staff: [logged_in("admin")],

@@ -40,10 +40,14 @@ pub Migrations is db.Schema {
           estimator_id text not null references st_member,
           estimator text not null,
           customer text not null,
+          customer_key text not null,
           address text,
           date date not null,
-          total_cents bigint not null);
+          total_cents bigint not null,
+          total numeric not null generated always as (total_cents * 0.01) stored);
         create index quote_by_estimator on quote (estimator_id, id);
+        create index quote_by_date on quote (date, id);
+        create index quote_by_total on quote (total, id);
         create table quote_line (
           quote_id bigint not null references quote on delete cascade,
           position integer not null check (position between 1 and 200),

@@ -13,9 +13,11 @@ import ./outline { Outline }
 import ./pricing { Line, Room, max_rooms }
 import ./quotes { Job, Quote }
 import ./rates
+import ./search
 
 pub fn add_routes(edit router: http.Router<Text>) {
   router.with(quotes.largest_job, group => group.change("POST /api/quotes", add_quote))
+  router.query("GET /api/quotes", search.find)
   router.query("GET /api/quotes/:id", show_quote)
 }
 

@@ -13,6 +13,7 @@ import ./area { Corner, HalfSqInches }
 import ./firm
 import ./label { Label }
 import ./pricing { Bill, CentsPerSqFt, Line, Room, RoomCents, max_rooms }
+import ./search
 
 // For the routes that take a job, which may have 200 rooms of 200 corners.
 pub const largest_job: http.Options = http.Options { max_body: 2_000_000, cpu: 2s }
@@ -56,8 +57,10 @@ pub fn issue(estimator: SignedIn<Text>, edit tx: Tx, job: Job) -> Quote {
     tx.one<Text>("select name from {members_sql.member_names()} where id = {estimator.id}")
   )
   heading = row.required(tx.execute_one<Heading>("""
-    insert into {access.own_quotes(estimator)} (customer, address, date, estimator, total_cents)
-    values ({job.customer}, {job.address}, {firm.today()}, {name}, {bill.total_cents})
+    insert into {access.own_quotes(estimator)}
+      (customer, customer_key, address, date, estimator, total_cents)
+    values ({job.customer}, {search.customer_key(job.customer)}, {job.address}, {firm.today()},
+      {name}, {bill.total_cents})
     returning *
     """))
 

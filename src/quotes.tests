@@ -32,8 +32,8 @@ test "the database itself refuses a write that changes a quote or upsets its tot
       from quote_line where position = 1
       """)
     expect is_refused("""
-      insert into quote (estimator_id, estimator, customer, date, total_cents)
-      select estimator_id, estimator, customer, date, total_cents from quote
+      insert into quote (estimator_id, estimator, customer, customer_key, date, total_cents)
+      select estimator_id, estimator, customer, customer_key, date, total_cents from quote
       """)
     expect ann.get("/api/quotes/{made.int_at("id")}").body == made.body
   })

@@ -1,0 +1,82 @@
+import server/scenarios { Reply, TestClient, day, wait }
+import ./main { bedroom, hired, l_shape, new_rate, post_quote, room_json, with_server }
+
+with scenarios
+
+// Makes a quote on each of three days from 2027-03-01, for $42.00, $91.00 and $133.00.
+fn with_quotes(scene: fn(TestClient, TestClient)) {
+  with_server(() => {
+    (ann, bob, steam) = (hired("ann"), hired("bob"), new_rate("Steam", 35))
+    (small, large) = (room_json("Den", steam, bedroom), room_json("Lounge", steam, l_shape))
+    _ = post_quote(ann, "Smith", [small])
+    wait(day)
+    _ = post_quote(bob, "MÜLLER", [large], "9 Oak Lane")
+    wait(day)
+    _ = post_quote(ann, "Goldsmith", [small, large])
+    scene(hired("olga", "office"), ann)
+  })
+}
+
+fn ask(user: TestClient, filter: Str, more: Str = "") -> Reply {
+  user.get("/api/quotes?filter={filter.percent_encode()}{more}")
+}
+
+fn customers(reply: Reply) -> Text {
+  List.filled_by(reply.int_at("items.size"), i => reply.text_at("items.{i}.customer")).join(" ")
+}
+
+test "the office searches by customer, date or total" {
+  with_quotes((olga, _) => {
+    for (filter, found) in [
+      ("", "Goldsmith MÜLLER Smith"),
+      (`customer contains "SMITH"`, "Goldsmith Smith"),
+      (`customer = "smith"`, "Smith"),
+      (`customer starts_with "mül"`, "MÜLLER"),
+      (`customer like "s_it%"`, "Smith"),
+      (`customer contains "%"`, ""),
+      (`customer = "x' or '1'='1"`, ""),
+      ("date = 2027-03-02", "MÜLLER"),
+      ("date >= 2027-03-02", "Goldsmith MÜLLER"),
+      ("total = 91", "MÜLLER"),
+      ("total > 41.99 and total <= 91.00", "MÜLLER Smith"),
+      ("total > 42.00 and total < 91", ""),
+      ("total_cents = 13300 or date < 2027-03-02", "Goldsmith Smith"),
+      (`estimator = "bob" and address contains "oak"`, "MÜLLER"),
+    ] {
+      expect customers(ask(olga, filter)) == found
+    }
+  })
+}
+
+test "an estimator's list and searches have only their own jobs" {
+  with_quotes((_, ann) => {
+    expect customers(ask(ann, "")) == "Goldsmith Smith"
+    expect customers(ask(ann, `estimator = "bob" or true`)) == "Goldsmith Smith"
+    expect customers(ask(ann, "total = 91")) == ""
+  })
+}
+
+test "results are sorted as asked, a page at a time" {
+  with_quotes((olga, _) => {
+    first = ask(olga, "", "&sort=total&limit=2")
+    expect customers(first) == "Smith MÜLLER"
+    expect customers(ask(olga, "", "&sort=total&limit=2&after={first.text_at("next")}"))
+      == "Goldsmith"
+  })
+}
+
+test "a search that makes no sense is refused" {
+  with_quotes((olga, _) => {
+    for filter in [
+      "total >",
+      "colour = 3",
+      `total = "lots"`,
+      `estimator_id = "m"`,
+      "date = 2027-02-30",
+    ] {
+      expect ask(olga, filter).status() == 400
+    }
+
+    expect ask(olga, "", "&sort=colour").status() == 400
+  })
+}
