@@ -19,6 +19,19 @@ pub fn half_sq_inches(corners: [Corner]) -> HalfSqInches {
   require corners.size <= max_corners
   claim result == shoelace(corners).abs()
 
+  signed_halves(corners).abs()
+}
+
+pub fn is_clockwise(corners: [Corner]) -> Bool {
+  require corners.size <= max_corners
+
+  signed_halves(corners) < 0
+}
+
+fn signed_halves(corners: [Corner]) -> Int {
+  require corners.size <= max_corners
+  claim result == shoelace(corners)
+
   var sum = 0
   for at, corner in corners {
     invariant sum == range_list(0, at).sum(i => term(corners, i))
@@ -28,7 +41,7 @@ pub fn half_sq_inches(corners: [Corner]) -> HalfSqInches {
     sum += corner.x * next.y - next.x * corner.y
   }
 
-  sum.abs()
+  sum
 }
 
 pub type SqInches = Decimal(1)

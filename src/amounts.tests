@@ -1,0 +1,8 @@
+expect [0, 5, 4200, 123_456_789].map(dollars) == ["$0.00", "$0.05", "$42.00", "$1,234,567.89"]
+expect sq_feet(625) == "2.17 sq ft" and sq_feet(36) == "0.13 sq ft"
+expect sq_inches(625) == "312.5 sq in" and sq_inches(34_560) == "17,280 sq in"
+expect [7, 24, 125].map(feet_and_inches) == ["7\u{2033}", "2\u{2032}", "10\u{2032} 5\u{2033}"]
+
+test "printed dollars read back as the same cents" (cents: Size) {
+  expect dollars(cents).replace("$", "").replace(",", "").replace(".", "").to_int() == cents
+}
