@@ -19,5 +19,9 @@ pub fn sq_inches(floor: HalfSqInches) -> Text {
 // With prime marks, as on a plan.
 pub fn feet_and_inches(inches: Int) -> Text {
   if inches < 12 { return "{inches}\u{2033}" }
-  if inches % 12 == 0 { "{inches / 12}\u{2032}" } else { "{inches / 12}\u{2032} {inches % 12}\u{2033}" }
+  if inches % 12 == 0 {
+    "{inches / 12}\u{2032}"
+  } else {
+    "{inches / 12}\u{2032} {inches % 12}\u{2033}"
+  }
 }

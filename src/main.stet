@@ -16,6 +16,7 @@ import ./database { accounts }
 import ./failures
 import ./firm
 import ./people
+import ./printed_quote
 import ./quote_api
 import ./rates
 
@@ -23,6 +24,7 @@ fn add_routes(edit router: http.Router<Text>) {
   people.add_routes(edit router)
   rates.add_routes(edit router)
   quote_api.add_routes(edit router)
+  printed_quote.add_routes(edit router)
   router.health("/healthz", () => true)
 }
 
