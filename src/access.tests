@@ -1,9 +1,11 @@
 import server/access_test { Customer }
-import server/scenarios
+import server/scenarios { as_user }
 import ./main { bedroom, hired, logged_in, new_rate, post_quote, room_json, with_server }
 
 fn set_up_estimator(name: Str) -> Customer {
-  estimator = hired(name)
+  passwords =
+    json.object().put("old_password", "{name}-password").put("password", "{name}-password")
+  estimator = as_user(name).with_login(hired(name).post("/api/password", passwords.finish()))
   rooms = [
     room_json(
       "{name}'s den",
@@ -29,6 +31,8 @@ fn set_up_estimator(name: Str) -> Customer {
 test "each route keeps estimators apart" with scenarios {
   set_time_limit(5m)
   access_test.run(with_server, set_up_estimator, [
+    :shared("GET /login"),
+    :shared("GET /password"),
     :shared_reply("GET /api/rates"),
     :shared_input("POST /api/quotes", "rate_id"),
   ])

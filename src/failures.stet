@@ -1,9 +1,20 @@
-// Turns a failure into a response.
+// Turns a failure into a response: JSON under /api, and a page anywhere else.
 import error
 import json
 import server/http { Request, Response }
+import ./layout
 
 pub fn respond(request: Request, e: error.Error) -> Response {
+  if request.path.starts_with("/api/") { return as_json(request, e) }
+  if e.status == 401 { return http.redirect("/login") }
+  layout.bare(
+    e.status,
+    "Sorry",
+    "<h1>Sorry</h1>{layout.alert(message(e))}<a href='/'>Back to the quotes</a>",
+  )
+}
+
+fn as_json(request: Request, e: error.Error) -> Response {
   if e.sentence() is none { return http.json_errors(request, e) }
   http.json(e.status, json.object().put("error", message(e)).put("code", e.client_code()).finish())
 }

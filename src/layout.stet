@@ -1,6 +1,6 @@
 // What every page has around its content.
 import markup
-import server/http { Response }
+import server/http { MaybeStaff, Response }
 import server/page
 
 const style: Html = embed "style.html"
@@ -18,4 +18,21 @@ pub fn bare(status: u16, title: Str, content: Html) -> Response {
     <body>{content}</body>
     </html>
     """)
+}
+
+// Adds the menu, which isn't printed.
+pub fn signed_in(user: MaybeStaff<Text>, status: u16, title: Str, content: Html) -> Response {
+  list_name = if user.staff is none { "Your jobs" } else { "All quotes" }
+  bare(status, title, """
+    <nav>
+    <a href="/">{list_name}</a>
+    <a href="/password" class="apart">Password</a>
+    <form method="post" action="/logout"><button>Sign out</button></form>
+    </nav>
+    <main>{content}</main>
+    """)
+}
+
+pub fn alert(problem: Text?) -> Html {
+  if problem is some(words) { "<p class='problem' role='alert'>{words}</p>" } else { "" }
 }

@@ -19,12 +19,16 @@ import ./people
 import ./printed_quote
 import ./quote_api
 import ./rates
+import ./search_page
+import ./sign_in_pages
 
 fn add_routes(edit router: http.Router<Text>) {
   people.add_routes(edit router)
   rates.add_routes(edit router)
   quote_api.add_routes(edit router)
   printed_quote.add_routes(edit router)
+  search_page.add_routes(edit router)
+  sign_in_pages.add_routes(edit router)
   router.health("/healthz", () => true)
 }
 

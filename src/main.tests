@@ -2,7 +2,7 @@
 // the steps that each module's scenes share.
 import json
 import server/db { Schema }
-import server/scenarios { Reply, TestClient, anonymous, as_user }
+import server/scenarios { BrowserClient, Reply, TestClient, anonymous, as_user }
 import server/test_db
 
 pub fn with_server(scene: fn()) {
@@ -31,6 +31,13 @@ pub fn try_hiring(staff: TestClient, name: Str, role: Str) -> Reply {
 pub fn hired(name: Str, role: Str = "estimator") -> TestClient {
   expect try_hiring(logged_in("admin"), name, role).status() == 201
   logged_in(name)
+}
+
+// A browser that has signed in on the page.
+pub fn browser_of(name: Str) -> BrowserClient {
+  var browser = anonymous().with_cookies()
+  expect browser.post("/login", "name={name}&password={name}-password").status() == 200
+  browser
 }
 
 // Adds a rate to the price list, and returns its id.

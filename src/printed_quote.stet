@@ -16,7 +16,7 @@ pub fn add_routes(edit router: http.Router<Text>) {
 
 fn show(user: MaybeStaff<Text>, edit tx: Tx, id: Int) -> Response {
   quote = quotes.load(user, edit tx, id)
-  layout.bare(200, "Quote {id} for {quote.heading.customer}", sheet(firm.name(), quote))
+  layout.signed_in(user, 200, "Quote {id} for {quote.heading.customer}", sheet(firm.name(), quote))
 }
 
 // The total is a row of the body, since a table's footer would be printed on every page.

@@ -12,6 +12,17 @@
   .number { text-align: right; white-space: nowrap; font-variant-numeric: tabular-nums; }
   .total > * { font-size: 1.2rem; font-weight: bold; border-top: 2px solid; border-bottom: 0; }
 
+  nav { display: flex; flex-wrap: wrap; gap: 1.2rem; align-items: center; padding-bottom: .6rem; border-bottom: 1px solid #c9d0d8; }
+  nav .apart { margin-left: auto; }
+  label { display: block; margin-bottom: .6rem; }
+  input, select, textarea, button { font: inherit; padding: .35rem .6rem; box-sizing: border-box; }
+  label > * { display: block; width: 100%; }
+  .narrow { max-width: 20rem; }
+  .row { display: flex; flex-wrap: wrap; gap: .6rem; align-items: end; margin-bottom: .6rem; }
+  .row label { margin: 0; }
+  .wide { flex: 1 1 14rem; }
+  .problem { color: #8f1d14; background: #fdeeec; padding: .5rem .8rem; border-left: 4px solid; }
+
   .sketch { display: block; width: 17rem; max-width: 40vw; }
   .sketch polygon { fill: #eaf1f7; stroke: #1c2430; stroke-width: 1.5; stroke-linejoin: round; }
   .sketch text { font-size: 10px; fill: #566070; }

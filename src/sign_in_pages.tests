@@ -1,0 +1,31 @@
+import server/scenarios { anonymous }
+import ./main { browser_of, hired, try_login, with_server }
+
+with scenarios
+
+test "a browser is sent to sign in, and again once it has signed out" {
+  with_server(() => {
+    _ = hired("ann")
+    var browser = anonymous().with_cookies()
+    expect browser.get("/quotes/1").contains("Sign in") and browser.path == "/login"
+    expect browser.post("/login", "name=ann&password=a-guess").contains("isn't right")
+    expect browser.post("/login", "name=ann&password=ann-password").contains("Your jobs")
+    expect browser.get("/quotes/1").status() == 404
+    expect browser.post_cross_site("/logout", "").status() == 403
+    _ = browser.post("/logout", "")
+    _ = browser.get("/")
+    expect browser.path == "/login"
+  })
+}
+
+test "a password is changed on its page" {
+  with_server(() => {
+    _ = hired("ann")
+    var browser = browser_of("ann")
+    expect browser.post("/password", "old_password=a-guess&password=only-ann-knows").status() == 403
+    expect browser.post("/password", "old_password=ann-password&password=short").status() == 400
+    expect browser.post("/password", "old_password=ann-password&password=only-ann-knows")
+      .contains("Your jobs")
+    expect try_login("ann", "only-ann-knows").status() == 200
+  })
+}
