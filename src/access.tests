@@ -1,11 +1,9 @@
 import server/access_test { Customer }
-import server/scenarios { as_user }
+import server/scenarios
 import ./main { bedroom, hired, logged_in, new_rate, post_quote, room_json, with_server }
 
 fn set_up_estimator(name: Str) -> Customer {
-  passwords =
-    json.object().put("old_password", "{name}-password").put("password", "{name}-password")
-  estimator = as_user(name).with_login(hired(name).post("/api/password", passwords.finish()))
+  estimator = hired(name)
   rooms = [
     room_json(
       "{name}'s den",
@@ -33,6 +31,7 @@ test "each route keeps estimators apart" with scenarios {
   access_test.run(with_server, set_up_estimator, [
     :shared("GET /login"),
     :shared("GET /password"),
+    :untested("POST /api/password"),  // It ends the caller's session. people.tests has its scene.
     :shared_reply("GET /api/rates"),
     :shared_input("POST /api/quotes", "rate_id"),
   ])
