@@ -6,7 +6,8 @@ import sql { Row }
 import server/http { MaybeStaff, SignedIn, Staff }
 import server/row_ids { Id }
 import server/tables
-import ./pricing { CentsPerSqFt }
+import ./outline { Outline }
+import ./pricing { CentsPerSqFt, Room }
 
 // ## Callers
 
@@ -20,6 +21,10 @@ pub Role is Json
 
 pub type Rates {}
 pub data Rate is Json, Row { id: Id<Rates>, name: Text, cents_per_sq_ft: CentsPerSqFt }
+
+pub fn Rate.applied_to(self, room_name: Str, take outline: Outline) -> Room {
+  Room { name: room_name, outline, service: @name, cents_per_sq_ft: @cents_per_sq_ft }
+}
 
 Rates is tables.Unowned {
   name = "rate"

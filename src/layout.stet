@@ -26,6 +26,7 @@ pub fn signed_in(user: MaybeStaff<Text>, status: u16, title: Str, content: Html)
   bare(status, title, """
     <nav>
     <a href="/">{list_name}</a>
+    <a href="/quotes/new">New quote</a>
     <a href="/password" class="apart">Password</a>
     <form method="post" action="/logout"><button>Sign out</button></form>
     </nav>

@@ -18,6 +18,7 @@ import ./firm
 import ./people
 import ./printed_quote
 import ./quote_api
+import ./quote_form
 import ./rates
 import ./search_page
 import ./sign_in_pages
@@ -27,6 +28,7 @@ fn add_routes(edit router: http.Router<Text>) {
   rates.add_routes(edit router)
   quote_api.add_routes(edit router)
   printed_quote.add_routes(edit router)
+  quote_form.add_routes(edit router)
   search_page.add_routes(edit router)
   sign_in_pages.add_routes(edit router)
   router.health("/healthz", () => true)

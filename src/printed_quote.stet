@@ -43,6 +43,7 @@ fn sheet(firm_name: Str, quote: Quote) -> Html {
     </tbody>
     </table>
     <p><small>Each room is priced from its exact area in square inches, to the nearest cent.</small></p>
+    <p class="screen-only">Print this page for the customer. To revise it, <a href="/quotes/{heading.id.value}/copy">copy it to a new quote</a>.</p>
     """
 }
 

@@ -43,12 +43,7 @@ fn checked_room(number: Int, new: NewRoom, price_list: [Rate]) -> Room {
     fail refusal(error.new(422, code: "{flaw.code()}"), number, new, "{flaw}")
   }
 
-  Room {
-    name: new.name,
-    outline: checked,
-    service: rate.name,
-    cents_per_sq_ft: rate.cents_per_sq_ft,
-  }
+  rate.applied_to(new.name, checked)
 }
 
 fn refusal(take e: error.Error, number: Int, room: NewRoom, why: Text) -> error.Error {

@@ -3,7 +3,7 @@ import markup
 import ./amounts
 import ./area { Corner }
 import ./edges { Edge }
-import ./outline
+import ./outline { EdgePair }
 
 // The picture's size, and the room that's left around the outline for the walls' lengths.
 const width = 280.0
@@ -61,6 +61,16 @@ pub fn of_room(corners: [Corner]) -> Html {
     at => length_label(frame, outline.edge_at(corners, at), is_clockwise),
   )
   picture(frame, corners, lengths)
+}
+
+// An outline that was rejected, with the two edges that are at fault marked.
+pub fn of_tangle(corners: [Corner], pair: EdgePair) -> Html {
+  frame = Frame.around(corners)
+  picture(frame, corners, [marked(frame, pair.first.edge), marked(frame, pair.second.edge)])
+}
+
+fn marked(frame: Frame, edge: Edge) -> Html {
+  "<polyline points='{frame.points([edge.from, edge.to])}' />"
 }
 
 fn picture(frame: Frame, corners: [Corner], marks: [Html]) -> Html {

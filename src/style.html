@@ -17,6 +17,7 @@
   label { display: block; margin-bottom: .6rem; }
   input, select, textarea, button { font: inherit; padding: .35rem .6rem; box-sizing: border-box; }
   label > * { display: block; width: 100%; }
+  fieldset { display: grid; grid-template-columns: repeat(auto-fit, minmax(16rem, 1fr)); gap: 1rem; margin: 0 0 1rem; border: 1px solid #c9d0d8; }
   .narrow { max-width: 20rem; }
   .row { display: flex; flex-wrap: wrap; gap: .6rem; align-items: end; margin-bottom: .6rem; }
   .row label { margin: 0; }
@@ -25,6 +26,7 @@
 
   .sketch { display: block; width: 17rem; max-width: 40vw; }
   .sketch polygon { fill: #eaf1f7; stroke: #1c2430; stroke-width: 1.5; stroke-linejoin: round; }
+  .sketch polyline { stroke: #c4281c; stroke-width: 3; }
   .sketch text { font-size: 10px; fill: #566070; }
 
   @page { margin: 15mm; }

@@ -1,0 +1,123 @@
+// The form on which an estimator enters a job. It needs no script: each check sends the form back
+// with the rooms so far drawn, and a blank one to fill in.
+import markup
+import server/db { Tx }
+import server/http { MaybeStaff, Response }
+import server/verbs { Verbs }
+import ./access { Rate }
+import ./amounts { dollars }
+import ./draft { Draft, TypedRoom, Verdict }
+import ./layout
+import ./pricing { max_rooms }
+import ./quotes
+import ./rates
+import ./sketch
+
+pub fn add_routes(edit router: http.Router<Text>) {
+  router.query("GET /quotes/new", show_blank)
+  router.with(quotes.largest_job, group => {
+    group.query("GET /quotes/:id/copy", show_copy)
+    group.write("POST /quotes", submit)
+  })
+}
+
+fn show_blank(user: MaybeStaff<Text>, edit tx: Tx) -> Response {
+  form_page(user, Draft {}, [], rates.all(edit tx), none)
+}
+
+fn show_copy(user: MaybeStaff<Text>, edit tx: Tx, id: Int) -> Response {
+  price_list = rates.all(edit tx)
+  form = draft.from_quote(quotes.load(user, edit tx, id), price_list)
+  form_page(user, form, form.rooms().map(room => room.judge(price_list)), price_list, none)
+}
+
+fn submit(user: MaybeStaff<Text>, form: Draft) -> Response {
+  price_list = db.snapshot(tx => rates.all(edit tx))
+  verdicts = form.rooms().map(room => room.judge(price_list))
+  if not form.save { return form_page(user, form, verdicts, price_list, none) }
+
+  job = form.to_job(verdicts) catch e {
+    return form_page(user, form, verdicts, price_list, "Nothing was saved. {e.why}")
+  }
+
+  id = db.transaction(tx => quotes.issue(user.caller, edit tx, job).heading.id.value)
+  http.redirect("/quotes/{id}")
+}
+
+// The first button is the one that Enter presses, so that one doesn't save.
+fn form_page(
+  user: MaybeStaff<Text>,
+  form: Draft,
+  verdicts: [Verdict],
+  price_list: [Rate],
+  refusal: Text?,
+) -> Response {
+  rooms = form.rooms()
+  var sections = List.filled_by(
+    rooms.size,
+    at => room_fields(at + 1, rooms[at], price_list, preview(verdicts[at])),
+  )
+  if rooms.size < max_rooms {
+    next = TypedRoom { rate: rooms.last()?.rate else "" }
+    sections.push(room_fields(rooms.size + 1, next, price_list, ""))
+  }
+
+  no_rates: Text? = if price_list.is_empty() {
+    "The office hasn't added any rates yet."
+  } else {
+    none
+  }
+
+  layout.signed_in(
+    user,
+    if refusal is none { 200 } else { 422 },
+    "New quote",
+    """
+      <h1>New quote</h1>
+      {layout.alert(refusal else no_rates)}
+      <form method="post" action="/quotes">
+      <div class="row">
+      <label class="wide">Customer <input name="customer" value="{form.customer}" maxlength="200"></label>
+      <label class="wide">Address <input name="address" value="{form.address}" maxlength="200"></label>
+      </div>
+      <p><small>Walk around each room either way, and list its corners as x,y in whole inches. A room of
+      10 by 12 feet is <code>0,0 120,0 120,144 0,144</code>. A room that's left blank is ignored.</small></p>
+      {sections}
+      <button>Check, and add a room</button>
+      <button name="save" value="true">Save the quote</button>
+      </form>
+      """,
+  )
+}
+
+fn room_fields(number: Int, room: TypedRoom, price_list: [Rate], shown: Html) -> Html {
+  options = price_list.map(rate => rate_option(rate, room.rate.to_int() == rate.id.value))
+  """
+    <fieldset><legend>Room {number}</legend>
+    <div>
+    <label>Name <input name="name" value="{room.name}" maxlength="200"></label>
+    <label>Service <select name="rate"><option value="">Pick one</option>{options}</select></label>
+    <label>Corners <textarea name="corners" rows="3">{room.corners}</textarea></label>
+    </div>
+    <div>{shown}</div>
+    </fieldset>
+    """
+}
+
+fn rate_option(rate: Rate, is_chosen: Bool) -> Html {
+  "<option value='{rate.id.value}' selected={is_chosen}>{rate.name}, {dollars(rate.cents_per_sq_ft)} per sq ft</option>"
+}
+
+fn preview(verdict: Verdict) -> Html {
+  match verdict {
+    :good(room) => {
+      floor = room.outline.half_sq_inches()
+      price = dollars(pricing.price(floor, room.cents_per_sq_ft))
+      "{sketch.of_room(room.outline.corners)}<p>{amounts.sq_feet(floor)}, <b>{price}</b></p>"
+    }
+    :bad(why) => rejection(why)
+    :tangled(tangle) => "{sketch.of_tangle(tangle.corners, tangle.pair)}{rejection(tangle.why)}"
+  }
+}
+
+fn rejection(why: Str) -> Html { layout.alert("This room can't be priced: {why}.") }

@@ -1,0 +1,77 @@
+import server/scenarios
+import server/test_db
+import ./main { browser_of, hired, logged_in, new_rate, with_server }
+
+with scenarios
+
+const bedroom: Str = "name=Bedroom&rate=1&corners=0,0+120,0+120,144+0,144"
+const bow_tie: Str = "name=Den&rate=1&corners=0,0+120,144+120,0+0,144"
+const blank: Str = "name=&rate=&corners="
+
+fn with_ann(scene: fn(edit scenarios.BrowserClient)) {
+  with_server(() => {
+    _ = hired("ann")
+    expect new_rate("Steam", 35) == 1
+    var browser = browser_of("ann")
+    scene(edit browser)
+  })
+}
+
+test "an estimator checks their rooms, and then saves the quote" {
+  with_ann(ann => {
+    expect ann.get("/quotes/new").contains("Steam, $0.35 per sq ft")
+    checked = ann.post("/quotes", "customer=Smith&address=&{blank}&{bedroom}")
+    expect checked.contains("120.00 sq ft, <b>$42.00") and checked.body.count("<fieldset") == 2
+    expect test_db.rows("select id from quote").is_empty()
+
+    saved = ann.post("/quotes", "customer=Smith&address=&{bedroom}&{blank}&{bedroom}&save=true")
+    expect ann.path == "/quotes/1" and saved.contains("$84.00") and not saved.contains("Address")
+  })
+}
+
+test "a crossed outline comes back with its two edges named and marked, and no price" {
+  with_ann(ann => {
+    refused = ann.post("/quotes", "customer=Smith&{bedroom}&{bow_tie}&save=true")
+    expect refused.status() == 422
+    expect refused.contains(
+      "edge 1 from (0, 0) to (120, 144) crosses edge 3 from (120, 0) to (0, 144)"
+    )
+    expect refused.body.count("<polyline") == 2 and refused.body.count("<b>$") == 1
+    expect refused.contains("0,0 120,144 120,0 0,144</textarea>")
+    expect test_db.rows("select id from quote").is_empty()
+  })
+}
+
+test "a form with something missing says what, and saves nothing" {
+  with_ann(ann => {
+    for (form, words) in [
+      ("customer=Smith&name=&rate=&corners=", "at least one room"),
+      ("customer=+&name=Den&rate=1&corners=0,0+9,0+0,9", "needs a customer"),
+      (
+        "customer=Smith&address=a%00b&name=Den&rate=1&corners=0,0+9,0+0,9",
+        "An address is one line",
+      ),
+      ("customer=Smith&name=&rate=1&corners=0,0+9,0+0,9", "needs a name"),
+      ("customer=Smith&name=Den&rate=&corners=0,0+9,0+0,9", "needs a service"),
+      ("customer=Smith&name=Den&rate=1&corners=", "at least 3 corners"),
+      ("customer=Smith&name=Den&rate=1&corners=0,0+9.5,0+0,9", `"9.5,0" isn't a corner`),
+    ] {
+      refused = ann.post("/quotes", "{form}&save=true")
+      expect refused.status() == 422 and refused.contains(words)
+    }
+
+    expect ann.post("/quotes", "customer=Smith&name=Den&{bedroom}&save=true").status() == 400
+    expect test_db.rows("select id from quote").is_empty()
+  })
+}
+
+test "a copy starts from a quote's rooms, at today's rates" {
+  with_ann(ann => {
+    _ = ann.post("/quotes", "customer=Smith&{bedroom}&save=true")
+    _ = logged_in("admin").put("/api/rates/1", `{"name":"Steam","cents_per_sq_ft":50}`)
+    copied = ann.get("/quotes/1/copy")
+    expect copied.contains(`value="Smith"`) and copied.contains("<b>$60.00")
+    _ = logged_in("admin").delete("/api/rates/1")
+    expect ann.get("/quotes/1/copy").contains("needs a service")
+  })
+}
