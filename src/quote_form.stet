@@ -1,15 +1,19 @@
 // The form on which an estimator enters a job. It needs no script: each check sends the form back
 // with the rooms so far drawn, and a blank one to fill in.
+import codec
+import json
 import markup
+import sha256
 import server/db { Tx }
-import server/http { MaybeStaff, Response }
+import server/http { MaybeStaff, Request, Response }
+import server/repeats
 import server/verbs { Verbs }
 import ./access { Rate }
 import ./amounts { dollars }
 import ./draft { Draft, TypedRoom, Verdict }
 import ./layout
 import ./pricing { max_rooms }
-import ./quotes
+import ./quotes { Job }
 import ./rates
 import ./sketch
 
@@ -31,7 +35,7 @@ fn show_copy(user: MaybeStaff<Text>, edit tx: Tx, id: Int) -> Response {
   form_page(user, form, form.rooms().map(room => room.judge(price_list)), price_list, none)
 }
 
-fn submit(user: MaybeStaff<Text>, form: Draft) -> Response {
+fn submit(user: MaybeStaff<Text>, request: Request, form: Draft) -> Response {
   price_list = db.snapshot(tx => rates.all(edit tx))
   verdicts = form.rooms().map(room => room.judge(price_list))
   if not form.save { return form_page(user, form, verdicts, price_list, none) }
@@ -40,8 +44,23 @@ fn submit(user: MaybeStaff<Text>, form: Draft) -> Response {
     return form_page(user, form, verdicts, price_list, "Nothing was saved. {e.why}")
   }
 
-  id = db.transaction(tx => quotes.issue(user.caller, edit tx, job).heading.id.value)
-  http.redirect("/quotes/{id}")
+  http.redirect("/quotes/{issue_once(user, request, job)}")
+}
+
+// A double click sends the form twice, and a quote can't be deleted. So the same job at the same
+// rates, from the same estimator within a minute, gets the first one's quote. Returns its id.
+fn issue_once(user: MaybeStaff<Text>, request: Request, job: Job) -> Int {
+  rooms =
+    job.rooms.map(room => (room.name, room.outline.corners, room.service, room.cents_per_sq_ft))
+  digest = codec.hex(sha256.sha256(json.encode((job.customer, job.address, rooms))))
+  key = repeats.key(request, whose: user.caller.id, text: digest, compared: digest, lifetime: 1m)
+  db.transaction(tx => {
+    match tx.once(key, same => quotes.issue(user.caller, edit same, job).heading.id.value) {
+      :first(id) | :repeat(id) => id
+      :running => fail repeats.still_running()
+      :different => panic("the key is all that's compared")
+    }
+  })
 }
 
 // The first button is the one that Enter presses, so that one doesn't save.

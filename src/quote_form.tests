@@ -1,4 +1,5 @@
-import server/scenarios
+import tasks
+import server/scenarios { wait }
 import server/test_db
 import ./main { browser_of, hired, logged_in, new_rate, with_server }
 
@@ -73,5 +74,23 @@ test "a copy starts from a quote's rooms, at today's rates" {
     expect copied.contains(`value="Smith"`) and copied.contains("<b>$60.00")
     _ = logged_in("admin").delete("/api/rates/1")
     expect ann.get("/quotes/1/copy").contains("needs a service")
+  })
+}
+
+test "a double click saves one quote, but a change or a later try saves another" {
+  with_server(() => {
+    (ann, bob, _) = (hired("ann"), hired("bob"), new_rate("Steam", 35))
+    form = "customer=Smith&{bedroom}&save=true"
+    places = tasks.map_index(3, _ => ann.post("/quotes", form, :form).header("location"))
+    expect places.all(place => place == places[0])
+      and test_db.rows("select id from quote").size == 1
+
+    _ = bob.post("/quotes", form, :form)
+    _ = ann.post("/quotes", form.replace("144", "145"), :form)
+    _ = logged_in("admin").put("/api/rates/1", `{"name":"Steam","cents_per_sq_ft":50}`)
+    _ = ann.post("/quotes", form, :form)
+    wait(2m)
+    _ = ann.post("/quotes", form, :form)
+    expect test_db.rows("select id from quote").size == 5
   })
 }
