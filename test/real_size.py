@@ -1,0 +1,105 @@
+#!/usr/bin/env python3
+"""Runs the built server on the largest job that it allows, and with estimators quoting at once."""
+import concurrent.futures
+import http.cookiejar
+import json
+import os
+import re
+import subprocess
+import time
+import urllib.error
+import urllib.parse
+import urllib.request
+from fractions import Fraction
+
+URL = os.environ["URL"]
+
+
+class Client:
+    def __init__(self, name):
+        cookies = urllib.request.HTTPCookieProcessor(http.cookiejar.CookieJar())
+        self.opener = urllib.request.build_opener(urllib.request.ProxyHandler({}), cookies)
+        self.api("/api/login", {"name": name, "password": f"{name}-password"})
+
+    def send(self, path, body=None, kind="application/json", status=200):
+        request = urllib.request.Request(URL + path, body and body.encode(), {"content-type": kind})
+        try:
+            reply = self.opener.open(request, timeout=60)
+        except urllib.error.HTTPError as refusal:
+            reply = refusal
+        text = reply.read().decode()
+        assert reply.status == status, (path, reply.status, text[-500:])
+        return text
+
+    def api(self, path, value=None, status=200):
+        return json.loads(self.send(path, value and json.dumps(value), status=status))
+
+
+def timed(what, action):
+    start = time.monotonic()
+    result = action()
+    print(f"{what}: {time.monotonic() - start:.2f} s")
+    return result
+
+
+def printed_cents(page):
+    amounts = re.findall(r'<td class="number">\$([0-9,.]+)<', page)
+    return [int(re.sub("[,.]", "", amount)) for amount in amounts]
+
+
+def largest_job(admin):
+    name = "\N{BROOM}" * 200
+    rate = admin.api("/api/rates", {"name": name, "cents_per_sq_ft": 100_000}, 201)["id"]
+
+    # A saw of 200 corners, whose area is also the sum of the trapezoids under its teeth.
+    teeth = [(-100_000 + 1015 * i, 100_000 if i % 2 else -99_998) for i in range(198)]
+    corners = teeth + [(teeth[-1][0], -100_000), (-100_000, -100_000)]
+    area = sum(Fraction((b[0] - a[0]) * (a[1] + b[1] + 200_000), 2) for a, b in zip(teeth, teeth[1:]))
+    price = int(area * 100_000 / 144 + Fraction(1, 2))
+
+    room = {"name": name, "rate_id": rate, "corners": [{"x": x, "y": y} for x, y in corners]}
+    job = {"customer": name, "address": name, "rooms": [room] * 200}
+    quote = timed("API", lambda: admin.api("/api/quotes", job, 201))
+    assert quote["rooms"][199]["area_sq_in"] == area and quote["total_cents"] == 200 * price
+    assert admin.api(f"/api/quotes/{quote['id']}") == quote
+
+    page = timed("print", lambda: admin.send(f"/quotes/{quote['id']}"))
+    assert printed_cents(page) == [price] * 200 + [200 * price]
+    assert timed("copy", lambda: admin.send(f"/quotes/{quote['id']}/copy")).count("<polygon") == 200
+
+    typed = [("name", name), ("rate", rate), ("corners", " ".join(f"{x},{y}" for x, y in corners))]
+    form = urllib.parse.urlencode([("customer", name), ("save", "true")] + typed * 200)
+    page = timed("form", lambda: admin.send("/quotes", form, "application/x-www-form-urlencoded"))
+    assert printed_cents(page) == [price] * 200 + [200 * price]
+
+    room["corners"].insert(1, {"x": -99_999, "y": 0})
+    assert admin.api("/api/quotes", job, 422)["code"] == "too_many_corners"
+
+
+def many_at_once(admin):
+    rate = admin.api("/api/rates", {"name": "Steam", "cents_per_sq_ft": 144}, 201)["id"]
+
+    def work(name):
+        admin.api("/api/people", {"name": name, "password": f"{name}-password", "role": "estimator"}, 201)
+        estimator = Client(name)
+        for width in range(1, 41):
+            corners = [{"x": x, "y": y} for x, y in [(0, 0), (width, 0), (width, 10), (0, 10)]]
+            rooms = [{"name": "Den", "rate_id": rate, "corners": corners}] * 3
+            estimator.api("/api/quotes", {"customer": name, "rooms": rooms}, 201)
+        own = estimator.api("/api/quotes?sort=total")["items"]
+        assert [(q["customer"], q["total_cents"]) for q in own] == [(name, 30 * w) for w in range(1, 41)]
+
+    with concurrent.futures.ThreadPoolExecutor(8) as pool:
+        timed("320 quotes", lambda: list(pool.map(work, [f"estimator{n}" for n in range(8)])))
+    assert len(admin.api("/api/quotes?filter=total%3D12.00")["items"]) == 8
+
+
+settings = dict(os.environ, ADMIN_NAME="admin", ADMIN_PASSWORD="admin-password")
+server = subprocess.Popen([os.environ["PROGRAM"]], env=settings, stdout=subprocess.PIPE, text=True)
+try:
+    assert "ready" in server.stdout.readline()
+    largest_job(Client("admin"))
+    many_at_once(Client("admin"))
+finally:
+    server.terminate()
+    server.wait()
