@@ -31,12 +31,34 @@ pub fn find(user: MaybeStaff<Text>, edit tx: Tx, search: Search, paging: Paging)
   filter = if search.filter.is_blank() {
     filters.everything()
   } else {
-    filters.parse(search.filter)
+    filters.parse(without_dollar_signs(search.filter))
   }
 
   sort = filters.parse_sort(if search.sort.is_blank() { "-id" } else { search.sort })
   query = db_query.build("quotes", filter, sort, _ => searchable(user))
   query.page_in<Summary>(edit tx, paging.page())
+}
+
+// Totals are shown as $250.00, so staff type them that way, but to a filter a $ begins a parameter.
+// One that's inside quotes is part of a name, and is kept.
+fn without_dollar_signs(filter: Str) -> Text {
+  var kept = "", open_quote: Char? = none, is_escaped = false
+  for c in filter.chars {
+    if is_escaped {
+      is_escaped = false
+    } else if open_quote is some(quote) {
+      is_escaped = c == '\\'
+      if c == quote { open_quote = none }
+    } else if c is '"' | '\'' {
+      open_quote = c
+    } else if c == '$' {
+      continue
+    }
+
+    kept.push_char(c)
+  }
+
+  kept
 }
 
 // What's saved beside a customer's name, so that "müller" finds "MÜLLER".

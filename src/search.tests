@@ -3,6 +3,9 @@ import ./main { bedroom, hired, l_shape, new_rate, post_quote, room_json, with_s
 
 with scenarios
 
+expect without_dollar_signs(`total > $5 and customer in ("A\"$", '$"') or total < $9`)
+  == `total > 5 and customer in ("A\"$", '$"') or total < 9`
+
 // Makes a quote on each of three days from 2027-03-01, for $42.00, $91.00 and $133.00.
 fn with_quotes(scene: fn(TestClient, TestClient)) {
   with_server(() => {
@@ -38,6 +41,7 @@ test "the office searches by customer, date or total" {
       ("date = 2027-03-02", "MÜLLER"),
       ("date >= 2027-03-02", "Goldsmith MÜLLER"),
       ("total = 91", "MÜLLER"),
+      ("total > $100.00", "Goldsmith"),
       ("total > 41.99 and total <= 91.00", "MÜLLER Smith"),
       ("total > 42.00 and total < 91", ""),
       ("total_cents = 13300 or date < 2027-03-02", "Goldsmith Smith"),
