@@ -1,5 +1,4 @@
 // Signing in and out from a browser, and changing one's password.
-import error
 import server/account { Password }
 import server/http { Anyone, MaybeStaff, NoLimit, Request, Response, SignedIn }
 import server/members
@@ -38,13 +37,14 @@ data LoginForm is http.Form { name: Text, password: Password }
 
 fn log_in(_: Anyone<NoLimit>, request: Request, form: LoginForm) -> Response {
   login = members.Login(form.name, form.password)
-  members.log_in(
-    request,
-    login,
-    accounts,
-    (_, _) => http.redirect("/"),
-  ) catch error.Error { status: 401, .. } {
-    login_page(401, form.name, "That name or password isn't right.")
+  members.log_in(request, login, accounts, (_, _) => http.redirect("/")) catch e {
+    why = match e.client_code() {
+      "bad_password" => "That name or password isn't right."
+      "shut_out" => "That account is disabled. Ask the office."
+      else => fail e
+    }
+
+    login_page(e.status, form.name, why)
   }
 }
 
@@ -75,7 +75,8 @@ fn change_password(user: MaybeStaff<Text>, request: Request, form: PasswordForm)
   members.new_password(request, user.caller, form.old_password, form.password, accounts, (_, _) => {
     http.redirect("/")
   }) catch e {
-    if e.status is not 400 | 403 { fail e }
-    password_page(user, e.status, e.public_message())
+    if e.status == 400 { return password_page(user, 400, e.public_message()) }
+    if e.client_code() != "bad_password" { fail e }
+    password_page(user, e.status, "That isn't your current password.")
   }
 }

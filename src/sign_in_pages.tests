@@ -1,5 +1,5 @@
 import server/scenarios { anonymous }
-import ./main { browser_of, hired, try_login, with_server }
+import ./main { browser_of, hired, logged_in, try_login, with_server }
 
 with scenarios
 
@@ -22,10 +22,24 @@ test "a password is changed on its page" {
   with_server(() => {
     _ = hired("ann")
     var browser = browser_of("ann")
-    expect browser.post("/password", "old_password=a-guess&password=only-ann-knows").status() == 403
+    wrong = browser.post("/password", "old_password=a-guess&password=only-ann-knows")
+    expect wrong.status() == 403 and wrong.contains("isn't your current password")
     expect browser.post("/password", "old_password=ann-password&password=short").status() == 400
     expect browser.post("/password", "old_password=ann-password&password=only-ann-knows")
       .contains("Your jobs")
     expect try_login("ann", "only-ann-knows").status() == 200
+  })
+}
+
+test "someone who is disabled is told so" {
+  with_server(() => {
+    (_, admin) = (hired("ann"), logged_in("admin"))
+    _ = admin.put(
+      "/api/people/{admin.get("/api/people").text_at("items.1.id")}/disabled",
+      `{"disabled":true}`,
+    )
+    expect anonymous()
+      .post("/login", "name=ann&password=ann-password", :form)
+      .contains("is disabled")
   })
 }
