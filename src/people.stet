@@ -24,7 +24,7 @@ pub fn add_routes(edit router: http.Router<Text>) {
 
 data Person is Json { id: Text, name: Text, role: Role, disabled: Bool }
 
-pub fn role_of(rank: Int) -> Role {
+fn role_of(rank: Int) -> Role {
   Role.all.get(rank) else panic("every rank is given from a Role")
 }
 
