@@ -35,7 +35,7 @@ fn signed_halves(corners: [Corner]) -> Int {
   var sum = 0
   for at, corner in corners {
     invariant sum == range_list(0, at).sum(i => term(corners, i))
-    invariant -at * max_cross <= sum <= at * max_cross
+    invariant -at * max_cross <= sum <= at * max_cross  // This is why the area fits its type.
 
     next = corners[if at + 1 == corners.size { 0 } else { at + 1 }]
     sum += corner.x * next.y - next.x * corner.y
@@ -92,6 +92,8 @@ proof fn along_reversed(path: [Corner]) {
   if path.size > 1 {
     front = path[..path.size - 1]
     along_reversed(front)
+
+    // The last corner becomes the first, and each step's cross product changes sign.
     prove path.reversed() == [path[path.size - 1]] + front.reversed()
     along_joined([path[path.size - 1]], front.reversed())
   }
@@ -103,7 +105,6 @@ pub proof fn direction_is_ignored(corners: [Corner]) {
 
   if corners.size > 0 {
     closes_the_path(corners)
-    closes_the_path(corners.reversed())
     along_reversed(corners)
   }
 }
@@ -114,7 +115,6 @@ pub proof fn first_corner_is_ignored(a: [Corner], b: [Corner]) {
 
   if a.size > 0 and b.size > 0 {
     closes_the_path(a + b)
-    closes_the_path(b + a)
     along_joined(a, b)
     along_joined(b, a)
   }

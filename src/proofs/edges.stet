@@ -12,29 +12,12 @@ spec fn is_same_place(at: Places, other: Places) -> Bool {
     and at.second * other.whole == at.whole * other.second
 }
 
-proof fn cramer(at: Places, ux: Int, uy: Int, vx: Int, vy: Int, gx: Int, gy: Int) {
-  require at.first * ux - at.second * vx == at.whole * gx
-  require at.first * uy - at.second * vy == at.whole * gy
-  claim at.first * (ux * vy - uy * vx) == at.whole * (gx * vy - gy * vx)
-  claim at.second * (ux * vy - uy * vx) == at.whole * (gx * uy - gy * ux)
-}
-
 proof fn cramer_for_edges(a: Edge, b: Edge, at: Places) {
   require are_one_point(a, b, at)
   claim at.first * cross_product(a, b)
     == at.whole * cross_product(Edge { from: a.from, to: b.from }, b)
   claim at.second * cross_product(a, b)
     == at.whole * cross_product(Edge { from: a.from, to: b.from }, a)
-
-  cramer(
-    at,
-    a.to.x - a.from.x,
-    a.to.y - a.from.y,
-    b.to.x - b.from.x,
-    b.to.y - b.from.y,
-    b.from.x - a.from.x,
-    b.from.y - a.from.y,
-  )
 }
 
 // ## Parallel edges
@@ -67,15 +50,11 @@ proof fn overlap_has_an_end(a: Edge, b: Edge, at: Places) {
 
   cramer_for_edges(a, b, at)
   prove cross_product(Edge { from: a.from, to: b.from }, a) == 0
-  prove cross_product(Edge { from: a.from, to: b.from }, b) == 0
   extents_overlap(at, a.from.x, a.to.x, b.from.x, b.to.x)
   extents_overlap(at, a.from.y, a.to.y, b.from.y, b.to.y)
-  prove is_in_line(a, b.from) and is_in_line(a, b.to)
-  prove is_in_line(b, a.from) and is_in_line(b, a.to)
   x_decides(a, b.from)
   x_decides(a, b.to)
   x_decides(b, a.from)
-  x_decides(b, a.to)
 }
 
 spec fn is_in_line(a: Edge, point: Corner) -> Bool {
