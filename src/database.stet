@@ -67,5 +67,28 @@ pub Migrations is db.Schema {
     ),
     db_rules.on_update("quote_is_final", "quote", "false"),
     db_rules.on_update("quote_line_is_final", "quote_line", "false"),
+    db_rules.on_delete("quote_is_kept", "quote", "false"),
+    db_rules.on_delete("quote_line_is_kept", "quote_line", "false"),
+
+    // Only the transaction that saves a quote may give it lines, so it can't gain one later, even
+    // for $0.00. The quotes from before this step have a null here, which matches no transaction.
+    // It's a trigger of our own, since db_rules can't ask which transaction is running.
+    db.step(
+      "quote_line_comes_with_its_quote",
+      """
+        alter table quote add column saved_in xid8;
+        alter table quote alter column saved_in set default pg_current_xact_id();
+        create function quote_line_comes_with_its_quote() returns trigger language plpgsql as $$
+        begin
+          if (select saved_in from quote where id = new.quote_id) is distinct from pg_current_xact_id() then
+            raise check_violation using
+              message = 'A saved quote cannot gain a line.', constraint = tg_name;
+          end if;
+          return null;
+        end $$;
+        create trigger quote_line_comes_with_its_quote after insert on quote_line
+          for each row execute function quote_line_comes_with_its_quote()
+        """,
+    ),
   ]
 }
