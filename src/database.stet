@@ -90,5 +90,32 @@ pub Migrations is db.Schema {
           for each row execute function quote_line_comes_with_its_quote()
         """,
     ),
+
+    // A line's price is the nearest cent to its area times its rate, and half a cent goes up. There
+    // are 288 half square inches in a square foot.
+    db.step(
+      "quote_line_is_priced_right",
+      """
+        alter table quote_line
+          add constraint quote_line_has_a_rate check (cents_per_sq_ft between 0 and 100000),
+          add constraint quote_line_is_priced_right check (
+            288 * price_cents::numeric - half_sq_inches::numeric * cents_per_sq_ft between -143 and 144)
+        """,
+    ),
+
+    // And its area is the shoelace formula's, for the outline that's saved with it.
+    db.step(
+      "quote_line_is_measured_right",
+      """
+        create function half_sq_inches_of(corners jsonb) returns numeric language sql immutable
+        return (
+          select coalesce(abs(sum(
+            (corner -> 'x')::bigint * (corners -> (at::int % jsonb_array_length(corners)) -> 'y')::bigint
+            - (corner -> 'y')::bigint * (corners -> (at::int % jsonb_array_length(corners)) -> 'x')::bigint)), 0)
+          from jsonb_array_elements(corners) with ordinality as walk (corner, at));
+        alter table quote_line add constraint quote_line_is_measured_right
+          check (half_sq_inches = half_sq_inches_of(outline -> 'corners'))
+        """,
+    ),
   ]
 }

@@ -2,7 +2,7 @@
 import sql
 import server/scenarios
 import server/test_db
-import ./main { bedroom, hired, l_shape, new_rate, post_quote, room_json, with_server }
+import ./main { bedroom, hired, l_shape, logged_in, new_rate, post_quote, room_json, with_server }
 
 with scenarios
 
@@ -67,6 +67,76 @@ test "a quote's lines can't be changed, even if its total stays the same" {
         select quote_id, position + 3, 'Attic', outline, half_sq_inches, service, cents_per_sq_ft, price_cents
         from gone
         """,
+    ])
+  })
+}
+
+// A new quote of one room, which is a right triangle with legs of 12 inches and `leg`. So its area
+// is 12 * leg half square inches.
+data Triangle { leg: Int = 24, half_sq_inches: Int = 288, rate: Int = 35, price: Int = 35 }
+
+fn saving(room: Triangle, total: Int) -> List<sql.Statement> {
+  outline =
+    `{"corners":[{"x":5,"y":5},{"x":5,"y":17},{"x":X,"y":5}]}`.replace("X", "{5 + room.leg}")
+  [
+    """
+      insert into quote (estimator_id, estimator, customer, customer_key, date, total_cents)
+      select estimator_id, estimator, customer, customer_key, date, {total} from quote where id = 1
+      """,
+    """
+      insert into quote_line
+      select max(id), 1, 'Nook', {outline}::text::jsonb, {room.half_sq_inches}, 'Steam', {room.rate}, {room.price}
+      from quote
+      """,
+  ]
+}
+
+test "a new line's price has to be the nearest cent to its area times its rate" {
+  with_quote(() => {
+    // Exactly 35 cents, then 17.5 cents, and then 11/24 of a cent.
+    for room in [
+      Triangle {},
+      Triangle { leg: 12, half_sq_inches: 144, price: 18 },
+      Triangle { leg: 11, half_sq_inches: 132, rate: 1, price: 0 },
+    ] {
+      expect complaint(saving(room, room.price)) is none
+      for price in [room.price - 1, room.price + 1] {
+        expect breaks("quote_line_is_priced_right", saving(Triangle { ..room, price }, price))
+      }
+    }
+
+    expect breaks("has_a_rate", saving(Triangle { rate: 100_001, price: 100_001 }, 100_001))
+  })
+}
+
+test "a new line's area has to be its outline's, and a new quote's total its lines'" {
+  with_quote(() => {
+    expect breaks("quote_line_is_measured_right", saving(Triangle { half_sq_inches: 289 }, 35))
+    expect breaks("quote_line_is_measured_right", saving(Triangle { leg: 25 }, 35))
+    expect breaks("quote_adds_up", saving(Triangle {}, 36))
+    expect breaks("quote_adds_up", saving(Triangle {}, 0)[..1])
+  })
+}
+
+test "a quote from before these rules is kept, and they cover it" {
+  first_release = Migrations.steps[..9]
+  old_rows: [Sql] = [
+    "insert into st_member (id, name, login_name, stamp) values ('m1', 'ann', 'ann', '')",
+    """
+      with heading as (
+        insert into quote (estimator_id, estimator, customer, customer_key, date, total_cents)
+        values ('m1', 'ann', 'Smith', 'smith', '2027-01-04', 18) returning id)
+      insert into quote_line
+      select id, 1, 'Nook', '\{"corners":[\{"x":0,"y":0},\{"x":12,"y":0},\{"x":0,"y":12}]}', 144, 'Steam', 35, 18
+      from heading
+      """,
+  ]
+  settings: [Str] = ["ADMIN_NAME=admin", "ADMIN_PASSWORD=admin-password"]
+  test_db.run(main.main, first_release, settings: settings, inserts: old_rows, () => {
+    expect logged_in("admin").get("/api/quotes/1").int_at("rooms.0.price_cents") == 18
+    expect breaks("quote_is_kept", ["delete from quote"])
+    expect breaks("quote_line_comes_with_its_quote", [
+      "insert into quote_line select 1, 2, name, outline, 144, 'Free', 0, 0 from quote_line",
     ])
   })
 }
