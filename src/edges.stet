@@ -43,6 +43,11 @@ pub spec fn form_an_x(a: Edge, b: Edge) -> Bool {
   not are_parallel(a, b) and any at: Places { are_one_point(a, b, at) and is_inside_both(at) }
 }
 
+// `b` starts where `a` ends, and they also meet somewhere before that end.
+pub spec fn doubles_back(a: Edge, b: Edge) -> Bool {
+  a.to == b.from and any at: Places { are_one_point(a, b, at) and at.first < at.whole }
+}
+
 // ## The test
 
 // Edges `touch` if one ends on the other, or they overlap.

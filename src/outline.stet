@@ -5,6 +5,8 @@ must not panic
 import ./area { Corner, HalfSqInches, max_corners }
 import ./edges { Contact, Edge }
 
+part proofs/outline
+
 pub type Outline { pub readonly corners: List<Corner> }
   claim is_room(@corners)
 
@@ -30,6 +32,13 @@ pub spec fn crosses_itself(corners: [Corner]) -> Bool {
     any j in 0..corners.size {
       are_distant(corners, i, j) and edges.form_an_x(side(corners, i), side(corners, j))
     }
+  }
+}
+
+// Some wall runs back along the one before it.
+pub spec fn doubles_back(corners: [Corner]) -> Bool {
+  any i in 0..corners.size {
+    edges.doubles_back(side(corners, i), side(corners, (i + 1) % corners.size))
   }
 }
 
@@ -74,6 +83,7 @@ pub fn without_closing_corner(corners: [Corner]) -> [Corner] {
 pub fn Outline.new(corners: [Corner]) -> Outline {
   claim succeeds == is_room(corners)
   claim if succeeds { result.corners == corners }
+  claim if doubles_back(corners) { fails }
   claim if corners.size <= max_corners and crosses_itself(corners) { fails Flaw.edges_cross(_) }
   claim if fails Flaw.edges_cross(pair) {
     pair.is_from(corners) and edges.form_an_x(pair.first.edge, pair.second.edge)
@@ -83,6 +93,7 @@ pub fn Outline.new(corners: [Corner]) -> Outline {
     pair.is_from(corners) and edges.share_a_point(pair.first.edge, pair.second.edge)
   }
 
+  proof rooms_never_double_back(corners)
   if corners.size < 3 { fail Flaw.too_few_corners }
   if corners.size > max_corners { fail Flaw.too_many_corners }
   if find_pair(corners, :cross) is some(pair) { fail Flaw.edges_cross(pair) }

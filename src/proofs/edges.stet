@@ -74,3 +74,55 @@ proof fn extents_overlap(at: Places, a0: Int, a1: Int, b0: Int, b1: Int) {
   require at.first * (a1 - a0) - at.second * (b1 - b0) == at.whole * (b0 - a0)
   claim min(a0, a1) <= max(b0, b1) and min(b0, b1) <= max(a0, a1)
 }
+
+// ## Edges that double back
+
+// This checks the definition against another: a walk that turns right round doubles back.
+pub proof fn turning_round_doubles_back(a: Edge, b: Edge) {
+  require a.to == b.from, are_parallel(a, b), dot_product(a, b) < 0
+  claim doubles_back(a, b)
+
+  part_way = dot_product(a, a)
+  at = Places { first: part_way, second: part_way, whole: part_way - dot_product(a, b) }
+  prove are_one_point(a, b, at) and at.first < at.whole
+}
+
+spec fn dot_product(a: Edge, b: Edge) -> Int {
+  (a.to.x - a.from.x) * (b.to.x - b.from.x) + (a.to.y - a.from.y) * (b.to.y - b.from.y)
+}
+
+// The shorter of the two ends on the longer, and so does the edge on its other side.
+pub proof fn doubling_back_hits_another(before: Edge, a: Edge, b: Edge, after: Edge) {
+  require before.to == a.from, b.to == after.from, doubles_back(a, b)
+  claim are_parallel(a, b)
+  claim share_a_point(before, b) and share_a_point(b, before)
+    or share_a_point(a, after) and share_a_point(after, a)
+
+  prove every at: Places {
+    if are_one_point(a, b, at) and at.first < at.whole {
+      are_parallel(a, b)
+        and (share_a_point(before, b) and share_a_point(b, before)
+          or share_a_point(a, after) and share_a_point(after, a))
+    }
+  } by {
+    shorter_ends_on_longer(before, a, b, after, at)
+  }
+}
+
+proof fn shorter_ends_on_longer(before: Edge, a: Edge, b: Edge, after: Edge, at: Places) {
+  require before.to == a.from, a.to == b.from, b.to == after.from
+  require are_one_point(a, b, at), at.first < at.whole
+  claim are_parallel(a, b)
+  claim share_a_point(before, b) and share_a_point(b, before)
+    or share_a_point(a, after) and share_a_point(after, a)
+
+  cramer_for_edges(a, b, at)
+  back = at.whole - at.first
+  if at.second <= back {
+    is_shared(before, b, Places { first: back, second: at.second, whole: back })
+    is_shared(b, before, Places { first: at.second, second: back, whole: back })
+  } else {
+    is_shared(a, after, Places { first: at.second - back, second: 0, whole: at.second })
+    is_shared(after, a, Places { first: 0, second: at.second - back, whole: at.second })
+  }
+}
