@@ -74,10 +74,19 @@ pub type Flaw =
 
 // People often close an outline by listing its first corner again, which adds no edge.
 pub fn without_closing_corner(corners: [Corner]) -> [Corner] {
-  claim result == corners or (corners.size > 1 and result + [corners[0]] == corners)
+  claim if is_closed(corners) { result + [corners[0]] == corners } else { result == corners }
 
+  // So leaving it out can't change the area, or hide a crossing.
+  claim area.shoelace(result) == area.shoelace(corners)
+  claim if crosses_itself(corners) { crosses_itself(result) and not is_room(result) }
+
+  proof closing_corner_changes_nothing(corners)
   last = corners.size - 1
   if last > 0 and corners[last] == corners[0] { corners[..last] } else { corners }
+}
+
+pub spec fn is_closed(corners: [Corner]) -> Bool {
+  corners.size > 1 and corners[corners.size - 1] == corners[0]
 }
 
 pub fn Outline.new(corners: [Corner]) -> Outline {

@@ -20,6 +20,16 @@ proof fn cramer_for_edges(a: Edge, b: Edge, at: Places) {
     == at.whole * cross_product(Edge { from: a.from, to: b.from }, a)
 }
 
+pub proof fn neighbors_form_no_x(a: Edge, b: Edge) {
+  claim if b.to == a.from { not form_an_x(a, b) }
+
+  prove every at: Places {
+    if b.to == a.from and are_one_point(a, b, at) { are_parallel(a, b) or at.first == 0 }
+  } by {
+    cramer_for_edges(a, b, at)
+  }
+}
+
 // ## Parallel edges
 
 proof fn an_end_is_shared(a: Edge, b: Edge) {

@@ -45,3 +45,30 @@ proof fn wall_never_doubles_back(corners: [Corner], i: Int) {
     }
   }
 }
+
+// ## The closing corner
+
+proof fn closing_corner_changes_nothing(corners: [Corner]) {
+  claim if is_closed(corners) {
+    area.shoelace(corners[..corners.size - 1]) == area.shoelace(corners)
+      and if crosses_itself(corners) { crosses_itself(corners[..corners.size - 1]) }
+  }
+
+  if is_closed(corners) {
+    open = corners[..corners.size - 1]
+    prove every i in 0..open.size { side(open, i) == side(corners, i) }
+    prove every i in 0..open.size { area.term(open, i) == area.term(corners, i) }
+    prove area.term(corners, open.size) == 0
+    prove every i in 0..corners.size {
+      every j in 0..corners.size {
+        if are_distant(corners, i, j) and edges.form_an_x(side(corners, i), side(corners, j)) {
+          are_distant(open, i, j)
+        }
+      }
+    } by {
+      if are_distant(corners, i, j) {
+        edges.neighbors_form_no_x(side(corners, i), side(corners, j))
+      }
+    }
+  }
+}
