@@ -26,6 +26,18 @@ pub fn Rate.applied_to(self, room_name: Str, take outline: Outline) -> Room {
   Room { name: room_name, outline, service: @name, cents_per_sq_ft: @cents_per_sq_ft }
 }
 
+pub spec fn has_rate(price_list: [Rate], rate_id: Int) -> Bool {
+  any rate in price_list { rate.id.value == rate_id }
+}
+
+pub spec fn is_at_rate(room: Room, price_list: [Rate], rate_id: Int) -> Bool {
+  any rate in price_list {
+    rate.id.value == rate_id
+      and room.service == rate.name
+      and room.cents_per_sq_ft == rate.cents_per_sq_ft
+  }
+}
+
 Rates is tables.Unowned {
   name = "rate"
   Public = Rate

@@ -89,6 +89,17 @@ pub spec fn is_closed(corners: [Corner]) -> Bool {
   corners.size > 1 and corners[corners.size - 1] == corners[0]
 }
 
+// What holds of an outline that's made from the corners that someone sent.
+pub spec fn Outline.is_drawn_by(self, sent: [Corner]) -> Bool {
+  (if is_closed(sent) { @corners + [sent[0]] == sent } else { @corners == sent })
+    and area.shoelace(@corners) == area.shoelace(sent)
+    and not crosses_itself(sent)
+}
+
+pub spec fn draws_a_room(sent: [Corner]) -> Bool {
+  is_room(if is_closed(sent) { sent[..sent.size - 1] } else { sent })
+}
+
 pub fn Outline.new(corners: [Corner]) -> Outline {
   claim succeeds == is_room(corners)
   claim if succeeds { result.corners == corners }

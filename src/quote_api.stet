@@ -25,7 +25,44 @@ data NewRoom is Json { name: Label, rate_id: Int, corners: List<Corner> }
 type NewRooms = List<NewRoom> where 1 <= it.size <= max_rooms, "must have 1 to 200 rooms"
 data NewQuote is Json { customer: Label, address: Label?, rooms: NewRooms }
 
+spec fn NewRoom.is_valid(self, price_list: [Rate]) -> Bool {
+  outline.draws_a_room(@corners) and access.has_rate(price_list, @rate_id)
+}
+
+spec fn NewRoom.asks_for(self, room: Room, price_list: [Rate]) -> Bool {
+  room.name == @name
+    and room.outline.is_drawn_by(@corners)
+    and access.is_at_rate(room, price_list, @rate_id)
+}
+
+spec fn NewQuote.asks_for(self, job: Job, price_list: [Rate]) -> Bool {
+  job.customer == @customer
+    and job.address == @address
+    and job.rooms.size == @rooms.size
+    and every at, sent in @rooms { sent.asks_for(job.rooms[at], price_list) }
+}
+
 fn add_quote(estimator: SignedIn<Text>, edit tx: Tx, new: NewQuote) -> Created<QuoteReply> {
+  // What's saved is the job that was sent, at the rates that it picked.
+  claim before quotes.issue(whose, _, job) {
+    whose.id == estimator.id and any rates.all(_) returned listed { new.asks_for(job, listed) }
+  }
+
+  // One crossed outline is enough for nothing to be saved, and a job with no fault isn't refused.
+  claim if any sent in new.rooms { outline.crosses_itself(sent.corners) } {
+    fails and quotes.issue never called
+  }
+
+  claim rates.all called
+  claim after rates.all(_) returned listed {
+    if every sent in new.rooms { sent.is_valid(listed) } { quotes.issue called }
+  }
+
+  // The reply shows the quote that was saved.
+  claim if succeeds {
+    any quotes.issue(_, _, _) returned quote { result.value.shows(quote) }
+  }
+
   price_list = rates.all(edit tx)
   rooms = List.filled_by(new.rooms.size, at => checked_room(at + 1, new.rooms[at], price_list))
   job = Job { customer: new.customer, address: new.address, rooms }
@@ -33,6 +70,9 @@ fn add_quote(estimator: SignedIn<Text>, edit tx: Tx, new: NewQuote) -> Created<Q
 }
 
 fn checked_room(number: Int, new: NewRoom, price_list: [Rate]) -> Room {
+  claim succeeds == new.is_valid(price_list)
+  claim if succeeds { new.asks_for(result, price_list) }
+
   rate = price_list.first_where(rate => rate.id.value == new.rate_id) else fail refusal(
     error.new(422, code: "unknown_rate"),
     number,
@@ -77,7 +117,23 @@ data RoomReply is Json {
   price_cents: Int,
 }
 
+spec fn QuoteReply.shows(self, quote: Quote) -> Bool {
+  @rooms.size == quote.bill.lines.size
+    and every at, line in quote.bill.lines { @rooms[at].shows(line) }
+}
+
+// The area is in tenths of a square inch, and there are five of those in a half.
+spec fn RoomReply.shows(self, line: Line) -> Bool {
+  @name == line.name
+    and @corners == line.corners
+    and @area_sq_in.units == 5 * line.half_sq_inches
+    and @service == line.service
+    and @cents_per_sq_ft == line.cents_per_sq_ft
+    and @price_cents == line.price_cents
+}
+
 fn reply(quote: Quote) -> QuoteReply {
+  claim result.shows(quote)
   claim result.total_cents == result.rooms.sum(room => room.price_cents)
 
   heading = quote.heading

@@ -8,7 +8,7 @@ import server/http { MaybeStaff, SignedIn }
 import server/members_sql
 import server/row
 import server/row_ids { Id }
-import ./access { Quotes }
+import ./access { Lines, Quotes }
 import ./area { Corner, HalfSqInches }
 import ./firm
 import ./label { Label }
@@ -50,6 +50,13 @@ pub fn issue(estimator: SignedIn<Text>, edit tx: Tx, job: Job) -> Quote {
   claim if succeeds {
     result.bill.lines.size == job.rooms.size
       and every at, room in job.rooms { result.bill.lines[at].is_for(room) }
+  }
+
+  // The lines that are sent to the database are those too, numbered in order.
+  claim before Tx.insert_all<Lines, sql.OneOwner, LineRow>(_, _, saved, _) {
+    saved.size == job.rooms.size and every at, room in job.rooms {
+      saved[at].position == at + 1 and to_line(saved[at]).is_for(room)
+    }
   }
 
   bill = Bill.of_rooms(job.rooms)
