@@ -36,6 +36,28 @@ fn show_copy(user: MaybeStaff<Text>, edit tx: Tx, id: Int) -> Response {
 }
 
 fn submit(user: MaybeStaff<Text>, request: Request, form: Draft) -> Response {
+  // What's saved is the job that was typed, at the rates that it picked.
+  claim before quotes.issue(whose, _, job) {
+    form.save
+      and whose.id == user.caller.id
+      and form.heads(job)
+      and job.rooms.size == form.rooms().size
+      and any rates.all(_) returned listed {
+        every at, typed in form.rooms() { typed.asks_for(job.rooms[at], listed) }
+      }
+  }
+
+  // One crossed outline is enough for nothing to be saved, and a job with no fault isn't refused.
+  claim if any typed in form.rooms() { typed.crosses_itself() } { quotes.issue never called }
+  claim after db.snapshot<List<Rate>>(_, _) returned listed {
+    if form.save
+        and form.has_heading()
+        and form.rooms().size > 0
+        and every typed in form.rooms() { typed.is_valid(listed) } {
+      issue_once called
+    }
+  }
+
   price_list = db.snapshot(tx => rates.all(edit tx))
   verdicts = form.rooms().map(room => room.judge(price_list))
   if not form.save { return form_page(user, form, verdicts, price_list, none) }
