@@ -19,9 +19,21 @@ import ./people
 import ./printed_quote
 import ./quote_api
 import ./quote_form
+import ./quotes
 import ./rates
 import ./search_page
 import ./sign_in_pages
+
+// A job is only saved by these two handlers, which each prove that it's the one that was sent.
+claim never uses quotes.issue except [quote_api.add_quote, quote_form.submit]
+
+// These are all of our own writes to the database, so nothing else can add a quote.
+claim never uses Db.write except [
+  quotes.issue,
+  rates.add_rate,
+  rates.replace_rate,
+  rates.delete_rate,
+]
 
 fn add_routes(edit router: http.Router<Text>) {
   people.add_routes(edit router)
