@@ -9,3 +9,7 @@ limits src/main.stet
   // One file says which rows a statement can reach. Plain SQL can reach any (stet doc POSTGRES).
   only src/access may use server/tables
   nobody may use db.unchecked
+
+  // An opt-out could read any estimator's rows. This one only puts their own name on a quote.
+  only src/quotes may use members_sql.member_names
+  nobody may use other opt-outs

@@ -3,7 +3,9 @@
 
 import json { Json }
 import sql { Row }
+import server/auth
 import server/http { MaybeStaff, SignedIn, Staff }
+import server/owned
 import server/row_ids { Id }
 import server/tables
 import ./outline { Outline }
@@ -77,7 +79,17 @@ Lines is tables.OfParent {
   parent_column = "quote_id"
 }
 
+spec fn is_owner(caller: SignedIn<Text>, member: auth.Owner) -> Bool {
+  caller.owner() returns owner and owner.id == member.id
+}
+
 pub fn own_quotes(estimator: SignedIn<Text>) -> sql.Writable<Quotes> {
+  claim if succeeds {
+    any tables.OfMember.writable<Quotes>(member, _) returned rows {
+      identical(rows, result) and is_owner(estimator, member)
+    }
+  }
+
   Quotes.writable(estimator.owner())
 }
 
@@ -87,14 +99,23 @@ pub fn lines_of_own_quote(estimator: SignedIn<Text>, quote_id: Int) -> sql.Writa
 
 // The office sees everyone's quotes, and an estimator only their own.
 pub fn visible_quotes(user: MaybeStaff<Text>) -> sql.Rows<Quotes> {
+  claim if succeeds and user.staff is none {
+    any tables.OfMember.readable<Quotes>(member, _) returned rows {
+      identical(rows, result) and is_owner(user.caller, member)
+    }
+  }
+
   if user.staff is some(staff) { return Quotes.whole().for_staff(staff).read_only() }
   Quotes.readable(user.caller.owner())
 }
 
 pub fn visible_lines(user: MaybeStaff<Text>) -> sql.Rows<Lines> {
+  claim if user.staff is none { owned.Whole.for_staff never called }
+  claim before tables.OfMember.as_parents<Quotes>(member, _) { is_owner(user.caller, member) }
+
   if user.staff is some(staff) {
     return Lines.whole(Quotes.whole()).for_staff(staff).read_only()
   }
 
-  Lines.under(own_quotes(user.caller).as_parents()).readable()
+  Lines.under(Quotes.as_parents(user.caller.owner())).readable()
 }

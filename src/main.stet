@@ -9,6 +9,7 @@ import server/db { Db }
 import server/http
 import server/members
 import server/members_sql
+import server/owned
 import server/session
 import server/session_sql
 import ./access { Role }
@@ -34,6 +35,16 @@ claim never uses Db.write except [
   rates.replace_rate,
   rates.delete_rate,
 ]
+
+// Only these reach a whole table. The first two prove that they give an estimator just their own.
+claim never uses owned.Whole.for_staff except [
+  access.visible_quotes,
+  access.visible_lines,
+  access.rates_for_staff,
+]
+
+// And an estimator isn't staff.
+claim before http.serve(config: given) { given.staff_role > Int(Role.estimator) }
 
 fn add_routes(edit router: http.Router<Text>) {
   people.add_routes(edit router)
