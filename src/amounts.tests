@@ -1,3 +1,5 @@
+import decimal
+
 expect [0, 5, 4200, 123_456_789].map(dollars) == ["$0.00", "$0.05", "$42.00", "$1,234,567.89"]
 expect sq_feet(625) == "2.17 sq ft" and sq_feet(36) == "0.13 sq ft"
 expect sq_inches(625) == "312.5 sq in" and sq_inches(34_560) == "17,280 sq in"
@@ -5,4 +7,11 @@ expect [7, 24, 125].map(feet_and_inches) == ["7\u{2033}", "2\u{2032}", "10\u{203
 
 test "printed dollars read back as the same cents" (cents: Size) {
   expect dollars(cents).replace("$", "").replace(",", "").replace(".", "").to_int() == cents
+}
+
+// The claims read digits and the point, so this checks the commas, against std's own formatting.
+test "amounts are spelled as std's decimals are" (floor: HalfSqInches, cents: Size) {
+  expect dollars(cents) == "${decimal.text(cents, 2).with_commas()}"
+  expect sq_inches(floor)
+    == "{decimal.text(5 * floor, 1).without_trailing_zeros().with_commas()} sq in"
 }
