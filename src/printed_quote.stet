@@ -2,11 +2,13 @@
 import markup
 import server/db { Tx }
 import server/http { MaybeStaff, Response }
+import server/page
 import server/verbs { Verbs }
 import ./amounts { dollars }
+import ./area { HalfSqInches }
 import ./firm
 import ./layout
-import ./pricing { Line }
+import ./pricing { Bill, Line }
 import ./quotes { Quote }
 import ./sketch
 
@@ -15,12 +17,19 @@ pub fn add_routes(edit router: http.Router<Text>) {
 }
 
 fn show(user: MaybeStaff<Text>, edit tx: Tx, id: Int) -> Response {
+  claim before page.html(_, html) {
+    any quotes.load(_, _, asked) returned quote {
+      asked == id and html.text().contains(table_body(quote.bill).text())
+    }
+  }
+
   quote = quotes.load(user, edit tx, id)
   layout.signed_in(user, 200, "Quote {id} for {quote.heading.customer}", sheet(firm.name(), quote))
 }
 
-// The total is a row of the body, since a table's footer would be printed on every page.
 fn sheet(firm_name: Str, quote: Quote) -> Html {
+  claim result.text().contains(table_body(quote.bill).text())
+
   heading = quote.heading
   address: Html = if heading.address is some(place) {
     "<dt>Address</dt><dd>{place}</dd>"
@@ -37,24 +46,98 @@ fn sheet(firm_name: Str, quote: Quote) -> Html {
     </dl>
     <table>
     <thead><tr><th>Sketch</th><th>Room</th><th class="number">Area</th><th class="number">Price</th></tr></thead>
-    <tbody>
-    {quote.bill.lines.map(room_row)}
-    <tr class="total"><th colspan="3">Total</th><td class="number">{dollars(quote.bill.total_cents)}</td></tr>
-    </tbody>
+    {table_body(quote.bill)}
     </table>
     <p><small>Each room is priced from its exact area in square inches, to the nearest cent.</small></p>
     <p class="screen-only">Print this page for the customer. To revise it, <a href="/quotes/{heading.id.value}/copy">copy it to a new quote</a>.</p>
     """
 }
 
+fn table_body(bill: Bill) -> Html {
+  claim result.text() == "<tbody>" + Html.join(rows(bill)).text() + "</tbody>"
+
+  "<tbody>{Html.join(rows(bill))}</tbody>"
+}
+
+// The total is a row of the body, since a table's footer would be printed on every page.
+fn rows(bill: Bill) -> List<Html> {
+  claim result.size == bill.lines.size + 1
+  claim every at, line in bill.lines {
+    has_price(result[at], line.price_cents) and has_area(result[at], line.half_sq_inches)
+  }
+
+  claim has_price(result[bill.lines.size], bill.total_cents)
+
+  // A customer who adds up the price column gets the total that's printed under it.
+  claim cents_in(result[bill.lines.size]) == result[..bill.lines.size].sum(row => cents_in(row))
+
+  room_rows = bill.lines.map(room_row)
+  prove every at, line in bill.lines { cents_in(room_rows[at]) == line.price_cents }
+  prove room_rows.map(row => cents_in(row)) == bill.lines.map(line => Int(line.price_cents))
+  room_rows + [priced_row("<tr class=\"total\"><th colspan=\"3\">Total</th>", bill.total_cents)]
+}
+
 fn room_row(line: Line) -> Html {
-  floor = line.half_sq_inches
-  """
+  claim has_price(result, line.price_cents) and has_area(result, line.half_sq_inches)
+
+  start: Html = """
     <tr>
     <td>{sketch.of_room(line.corners)}</td>
     <td><b>{line.name}</b><br>{line.service}<br><small>{dollars(line.cents_per_sq_ft)} per sq ft</small></td>
-    <td class="number">{amounts.sq_feet(floor)}<br><small>{amounts.sq_inches(floor)}</small></td>
-    <td class="number">{dollars(line.price_cents)}</td>
-    </tr>
+    {area_cell(line.half_sq_inches)}
     """
+  priced_row(start, line.price_cents)
+}
+
+fn area_cell(floor: HalfSqInches) -> Html {
+  claim result.text()
+    == `<td class="number">`
+      + amounts.sq_feet(floor)
+      + "<br><small>"
+      + amounts.sq_inches(floor)
+      + "</small></td>"
+
+  """
+    <td class="number">{amounts.sq_feet(floor)}<br><small>{amounts.sq_inches(floor)}</small></td>
+    """
+}
+
+// Ends a row with its cell in the price column.
+fn priced_row(start: Html, cents: Int) -> Html {
+  require cents >= 0
+  claim result.text().starts_with(start.text()) and has_price(result, cents)
+
+  amount = dollars(cents)
+  proof finds_last_cell(start.text() + `<td class="number"`, amount)
+  row: Html = "{start}<td class=\"number\">{amount}</td></tr>"
+  prove row.text() == start.text() + `<td class="number"` + ">" + amount + "</td></tr>"
+  row
+}
+
+// ## Reading a printed row
+
+spec fn has_price(row: Html, cents: Int) -> Bool {
+  amounts.reads_as_cents(last_cell(row.text()), cents)
+}
+
+spec fn cents_in(row: Html) -> Int { amounts.digits_in(last_cell(row.text())) }
+
+spec fn has_area(row: Html, floor: HalfSqInches) -> Bool {
+  row.text().contains(area_cell(floor).text())
+}
+
+spec fn last_cell(row: [u8]) -> [u8] {
+  end = row.size - "</td></tr>".size
+  if end < 0 or row[end..] != "</td></tr>" { return [] }
+  row[(row[..end].find_last_where(c => c == '>') else -1) + 1..end]
+}
+
+proof fn finds_last_cell(before: [u8], words: [u8]) {
+  require not words.has('>')
+  claim last_cell(before + ">" + words + "</td></tr>") == words
+
+  front = before + ">" + words
+  prove (front + "</td></tr>")[..front.size] == front
+  prove front[before.size] == '>'
+  prove front.find_last_where(c => c == '>') == some(before.size)
 }
