@@ -1,5 +1,6 @@
 // How money, areas and lengths are printed.
 import ./area { HalfSqInches }
+import ./edges { Edge }
 import ./pricing { halves_per_sq_ft }
 
 part proofs/amounts
@@ -72,8 +73,39 @@ pub fn sq_inches(floor: HalfSqInches) -> Text {
   if floor % 2 == 1 { "{whole}.5 sq in" } else { "{whole} sq in" }
 }
 
+// A slanted wall is seldom a whole number of inches, and is then marked as rounded.
+pub fn wall_length(wall: Edge) -> Text {
+  claim any inches: Size {
+    is_nearest_inch(inches, wall) and result == length_mark(inches, wall) + feet_and_inches(inches)
+  }
+
+  (run, rise) = (wall.to.x - wall.from.x, wall.to.y - wall.from.y)
+  squared = run * run + rise * rise
+
+  // Count the whole half inches in the length, and round those up to inches.
+  inches = ((4 * squared).isqrt() + 1) / 2
+  prove is_nearest_inch(inches, wall)
+  about = if inches * inches == squared { "" } else { "≈" }
+  "{about}{feet_and_inches(inches)}"
+}
+
+spec fn length_squared(wall: Edge) -> Int {
+  (wall.to.x - wall.from.x) * (wall.to.x - wall.from.x)
+    + (wall.to.y - wall.from.y) * (wall.to.y - wall.from.y)
+}
+
+// The length is within half an inch either way, which is compared in squares to keep it exact.
+spec fn is_nearest_inch(inches: Int, wall: Edge) -> Bool {
+  (inches == 0 or (2 * inches - 1) * (2 * inches - 1) <= 4 * length_squared(wall))
+    and 4 * length_squared(wall) < (2 * inches + 1) * (2 * inches + 1)
+}
+
+spec fn length_mark(inches: Int, wall: Edge) -> [u8] {
+  if inches * inches == length_squared(wall) { "" } else { "≈" }
+}
+
 // With prime marks, as on a plan.
-pub fn feet_and_inches(inches: Int) -> Text {
+fn feet_and_inches(inches: Int) -> Text {
   if inches < 12 { return "{inches}\u{2033}" }
   if inches % 12 == 0 {
     "{inches / 12}\u{2032}"

@@ -15,3 +15,21 @@ test "amounts are spelled as std's decimals are" (floor: HalfSqInches, cents: Si
   expect sq_inches(floor)
     == "{decimal.text(5 * floor, 1).without_trailing_zeros().with_commas()} sq in"
 }
+
+// The longest wall is the diagonal of the largest square.
+test "every length that a wall can have reads back from its feet and inches" {
+  for inches in 0..=282_843 {
+    var total = 0
+    for word in feet_and_inches(inches).words() {
+      if word.strip_suffix("\u{2032}")?.to_int() is some(feet) {
+        total += 12 * feet
+      } else {
+        rest = word.strip_suffix("\u{2033}")?.to_int() else panic("it's feet or inches")
+        expect rest < 12
+        total += rest
+      }
+    }
+
+    expect total == inches
+  }
+}

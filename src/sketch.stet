@@ -82,8 +82,7 @@ fn picture(frame: Frame, corners: [Corner], marks: [Html]) -> Html {
 
 fn length_label(frame: Frame, wall: Edge, is_clockwise: Bool) -> Html {
   (run, rise) = (wall.to.x - wall.from.x, wall.to.y - wall.from.y)
-  squared = run * run + rise * rise
-  length = F64(squared).sqrt()
+  length = F64(run * run + rise * rise).sqrt()
   if length * frame.scale < min_labeled { return "" }
 
   // The label goes outside the room, which is on the left of someone who walks it clockwise.
@@ -94,11 +93,7 @@ fn length_label(frame: Frame, wall: Edge, is_clockwise: Bool) -> Html {
   x = (from_x + to_x) / 2.0 + 5.0 * out_x
   y = (from_y + to_y) / 2.0 + 9.0 * out_y + 3.5
   anchor = if out_x > 0.3 { "start" } else if out_x < -0.3 { "end" } else { "middle" }
-
-  // A slanted wall is seldom a whole number of inches.
-  inches = length.round().to_int() else panic("a wall's length is finite")
-  about = if inches * inches == squared { "" } else { "≈" }
   """
-    <text x="{x.to_fixed(1)}" y="{y.to_fixed(1)}" text-anchor="{anchor}">{about}{amounts.feet_and_inches(inches)}</text>
+    <text x="{x.to_fixed(1)}" y="{y.to_fixed(1)}" text-anchor="{anchor}">{amounts.wall_length(wall)}</text>
     """
 }

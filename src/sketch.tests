@@ -16,3 +16,34 @@ test "a wall's length is outside the room, either way round" {
     expect svg.contains(`x="75.0" y="98.5" text-anchor="end">12`)
   }
 }
+
+type Step = Int where 1 <= it <= 1_000
+
+// The labels in a sketch, in order, as (x, words).
+fn labels(svg: Str) -> List<(F64, Text)> {
+  svg.split_text(`<text x="`).list()[1..].map(tag => {
+    x = tag.cut('"').0.to_float() else panic("that's a number")
+    words = tag.cut('>').1 else panic("the tag ends")
+    (x, copy words.cut('<').0)
+  })
+}
+
+// Neither side is under a fifth of the other, so each wall is drawn long enough for a label.
+test "each wall of a room is labeled with its own length" (
+  left: i16,
+  low: i16,
+  size: Step,
+  a: u8,
+  b: u8,
+) {
+  (wide, high) = (size + size * a / 64, size + size * b / 64)
+  room =
+    corners_at([(left, low), (left + wide, low), (left + wide, low + high), (left, low + high)])
+  found = labels(of_room(room).into_text())
+  lengths = [wide, high, wide, high].map(inches => {
+    amounts.wall_length(Edge { from: Corner { x: 0, y: 0 }, to: Corner { x: inches, y: 0 } })
+  })
+
+  expect found.map(label => label.1) == lengths
+  expect found[3].0 < found[0].0 < found[1].0
+}
