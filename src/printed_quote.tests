@@ -5,7 +5,7 @@ import ./main { bedroom, hired, l_shape, new_rate, post_quote, room_json, with_s
 with scenarios
 
 // The amounts in the price column, in cents, as a customer would read them down the page.
-fn printed_amounts(html: Str) -> List<Int> {
+pub fn printed_amounts(html: Str) -> List<Int> {
   cells = html.split_text(`<td class="number">$`).list()
   cells[1..].map(cell => {
     cell.cut('<').0.replace(",", "").replace(".", "").to_int() else panic("that's an amount")

@@ -1,8 +1,11 @@
+import json
+import random
 import tasks
 import server/db
-import server/scenarios { kill, start }
+import server/scenarios { Reply, TestClient, kill, start }
 import server/test_db
-import ./main { bedroom, hired, l_shape, new_rate, post_quote, room_json, with_server }
+import ./main { bedroom, hired, l_shape, logged_in, new_rate, post_quote, room_json, with_server }
+import ./printed_quote { printed_amounts }
 
 with scenarios
 
@@ -66,5 +69,113 @@ test "estimators who quote while a rate changes each get a whole quote at one ra
       expect replies[i].int_at("total_cents") is 13_300 | 19_000
       expect people[i].get("/api/quotes/{replies[i].int_at("id")}").body == replies[i].body
     }
+  })
+}
+
+// ## Against a plain model
+// The proofs stop at the request's parser and at the database. This goes through both, by the API
+// and by the form, and works out what to expect with none of the program's own code.
+
+type Point = (Int, Int)
+data ModelRoom { name: Text, rate_id: Int, corners: List<Point> }
+
+// Which side of the line from a to b the point c is on: 1, -1, or 0 if it's on the line.
+fn side_of(a: Point, b: Point, c: Point) -> Int {
+  ((b.0 - a.0) * (c.1 - a.1) - (b.1 - a.1) * (c.0 - a.0)).sign()
+}
+
+fn ModelRoom.wall(self, at: Int) -> (Point, Point) {
+  (@corners[at], @corners[(at + 1) % @corners.size])
+}
+
+// Twice the area, from the trapezoids under the walls.
+fn ModelRoom.halves(self) -> Int {
+  List.filled_by(@corners.size, at => @wall(at)).sum(((a, b)) => (b.0 - a.0) * (a.1 + b.1)).abs()
+}
+
+// The words for the first two walls that cross.
+fn ModelRoom.crossing(self) -> Text? {
+  for i in 0..@corners.size {
+    for j in i + 1..@corners.size {
+      ((a, b), (c, d)) = (@wall(i), @wall(j))
+      if side_of(a, b, c) * side_of(a, b, d) < 0 and side_of(c, d, a) * side_of(c, d, b) < 0 {
+        return "edge {i + 1} from {a} to {b} crosses edge {j + 1} from {c} to {d}"
+      }
+    }
+  }
+
+  none
+}
+
+// No three corners are in line, so walls may cross but never just touch. outline.tests has those.
+fn random_room(edit rng: random.Rng, name: Str) -> ModelRoom {
+  var corners = List<Point>()
+  size = 3 + rng.below(3)
+  while corners.size < size {
+    next = (rng.below(801) - 400, rng.below(801) - 400)
+    if corners.all(a => a != next and corners.all(b => a == b or side_of(a, b, next) != 0)) {
+      corners.push(next)
+    }
+  }
+
+  ModelRoom { name, rate_id: 1 + rng.below(3), corners }
+}
+
+// Sends a job both ways, and returns the two replies. The form's repeats each first corner.
+fn send_both_ways(ann: TestClient, customer: Str, rooms: [ModelRoom]) -> (Reply, Reply) {
+  typed = rooms.map(room => {
+    corners = (room.corners + [room.corners[0]]).map(((x, y)) => "{x},{y}").join("+")
+    "name={room.name}&rate={room.rate_id}&corners={corners}"
+  })
+
+  (
+    post_quote(ann, customer, rooms.map(room => room_json(room.name, room.rate_id, room.corners))),
+    ann.post(
+      "/quotes",
+      "customer={customer}&{typed.join("&name=&rate=1&corners=&")}&save=true",
+      :form,
+    ),
+  )
+}
+
+test "the API and the form agree with a plain model, and no quote changes afterward" {
+  with_server(() => {
+    (ann, admin) = (hired("ann"), logged_in("admin"))
+
+    // The price list is in order of name, which isn't the order of the ids.
+    services: [Str] = ["Steam", "Dry", "Foam"]
+    var rates = [35, 0, 99_999], rng = random.new(5), printed = List<(Text, Text)>(), rejected = 0
+    for at, service in services { expect new_rate(service, rates[at]) == at + 1 }
+    for job in 0..60 {
+      rooms = List.filled_by(1 + rng.below(3), at => random_room(edit rng, "Room{at}"))
+      (by_api, by_form) = send_both_ways(ann, "Job{job}", rooms)
+      if rooms.find_where(room => room.crossing() is not none) is some(first) {
+        words = rooms.filter_map(room => room.crossing())
+        expect by_api.status() == 422 and by_form.status() == 422
+        expect by_api.text_at("error") == "Room {first + 1} (Room{first}): {words[0]}."
+        expect words.all(each => by_form.contains(each))
+        expect by_form.body.count("<polyline") == 2 * words.size
+        expect by_form.body.count("<b>$") == rooms.size - words.size
+        rejected += 1
+      } else {
+        prices = rooms.map(room => (2 * room.halves() * rates[room.rate_id - 1] + 288) / 576)
+        for path in ["/quotes/{by_api.int_at("id")}", copy by_form.header("location")] {
+          page = ann.get(path).body
+          expect printed_amounts(page) == prices + [prices.sum()]
+          expect rooms.all(room => page.contains("{room.name}</b><br>{services[room.rate_id - 1]}"))
+          printed.push((path, page))
+        }
+      }
+
+      expect test_db.rows("select id from quote").size == printed.size
+
+      changed = rng.below(3)
+      rates[changed] = rng.below(500)
+      rate = json.object().put("name", services[changed]).put("cents_per_sq_ft", rates[changed])
+      expect admin.put("/api/rates/{changed + 1}", rate.finish()).status() == 200
+    }
+
+    expect rejected >= 15 and printed.size >= 30
+    for (path, page) in printed { expect ann.get(path).body == page }
   })
 }
