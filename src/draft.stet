@@ -3,12 +3,12 @@ import unicode
 import server/http
 import ./access { Rate }
 import ./area { Corner }
+import ./edges
 import ./label { Label }
 import ./outline { EdgePair, Outline }
 import ./pricing { Room, max_rooms }
 import ./quotes { Job, Quote }
 import ./typed_corners
-import ./edges
 
 // `name`, `rate` and `corners` are sent once for each room.
 pub data Draft is http.Form {
@@ -92,6 +92,7 @@ pub fn TypedRoom.judge(self, price_list: [Rate]) -> Verdict {
       and sent.size <= area.max_corners
       and outline.crosses_itself(sent) {
     result is :tangled(tangle)
+      and tangle.corners == outline.without_closing_corner(sent)
       and tangle.pair.is_from(tangle.corners)
       and edges.form_an_x(tangle.pair.first.edge, tangle.pair.second.edge)
   }

@@ -49,6 +49,7 @@ fn submit(user: MaybeStaff<Text>, request: Request, form: Draft) -> Response {
 
   // One crossed outline is enough for nothing to be saved, and a job with no fault isn't refused.
   claim if any typed in form.rooms() { typed.crosses_itself() } { quotes.issue never called }
+  claim db.snapshot called
   claim after db.snapshot<List<Rate>>(_, _) returned listed {
     if form.save
         and form.has_heading()
