@@ -84,7 +84,7 @@ pub fn wall_length(wall: Edge) -> Text {
 
   // Count the whole half inches in the length, and round those up to inches.
   inches = ((4 * squared).isqrt() + 1) / 2
-  prove is_nearest_inch(inches, wall)
+  prove is_nearest_inch(inches, wall)  // This is the number that the claim is about.
   about = if inches * inches == squared { "" } else { "≈" }
   "{about}{feet_and_inches(inches)}"
 }

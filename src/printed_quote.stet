@@ -135,9 +135,4 @@ spec fn last_cell(row: [u8]) -> [u8] {
 proof fn finds_last_cell(before: [u8], words: [u8]) {
   require not words.has('>')
   claim last_cell(before + ">" + words + "</td></tr>") == words
-
-  front = before + ">" + words
-  prove (front + "</td></tr>")[..front.size] == front
-  prove front[before.size] == '>'
-  prove front.find_last_where(c => c == '>') == some(before.size)
 }

@@ -6,7 +6,6 @@ proof fn commas_are_skipped(n: Int) {
   claim decimal_with_commas(n).filter(c => c.is_digit()) == decimal(n)
 
   decimal_without_commas(n)
-  filter_same(decimal_with_commas(n), c => c.is_digit(), c => c != ',')
 }
 
 proof fn whole_reads_back(n: Int) {
@@ -14,7 +13,6 @@ proof fn whole_reads_back(n: Int) {
   claim reads_as_whole(decimal_with_commas(n), n)
 
   commas_are_skipped(n)
-  decimal_back(n)
 }
 
 proof fn two_places_read_back(whole: Int, part: Int) {
@@ -29,7 +27,5 @@ proof fn two_places_read_back(whole: Int, part: Int) {
   number_reads_back(part, 2)
   places = zero_padded(part, 2)
   prove places.size == 2 and 10 * digit_of(places[0]) + digit_of(places[1]) == part
-  prove (decimal_with_commas(whole) + "." + places).filter(c => c.is_digit())
-    == decimal(whole) + places
   prove value_of_digits(decimal(whole) + places, 10) == 100 * whole + part
 }

@@ -126,7 +126,6 @@ proof fn shorter_ends_on_longer(before: Edge, a: Edge, b: Edge, after: Edge, at:
   claim share_a_point(before, b) and share_a_point(b, before)
     or share_a_point(a, after) and share_a_point(after, a)
 
-  cramer_for_edges(a, b, at)
   back = at.whole - at.first
   if at.second <= back {
     is_shared(before, b, Places { first: back, second: at.second, whole: back })
