@@ -92,6 +92,10 @@ fn refusal(take e: error.Error, number: Int, room: NewRoom, why: Text) -> error.
 }
 
 fn show_quote(user: MaybeStaff<Text>, edit tx: Tx, id: Int) -> QuoteReply {
+  claim if succeeds {
+    any quotes.load(_, _, asked) returned quote { asked == id and result.shows(quote) }
+  }
+
   reply(quotes.load(user, edit tx, id))
 }
 
@@ -119,6 +123,7 @@ data RoomReply is Json {
 
 spec fn QuoteReply.shows(self, quote: Quote) -> Bool {
   @rooms.size == quote.bill.lines.size
+    and @total_cents == quote.bill.total_cents
     and every at, line in quote.bill.lines { @rooms[at].shows(line) }
 }
 
