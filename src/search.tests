@@ -52,6 +52,38 @@ test "the office searches by customer, date or total" {
   })
 }
 
+// At $1.44 a square foot, a square inch costs a cent.
+fn quote_for(estimator: TestClient, customer: Str, rate_id: Int, wide: Int, long: Int) {
+  room = room_json("Hall", rate_id, [(0, 0), (wide, 0), (wide, long), (0, long)])
+  expect post_quote(estimator, customer, [room]).int_at("total_cents") == wide * long
+}
+
+test "a total of over a thousand dollars is found as it's printed" {
+  with_server(() => {
+    (ann, rate) = (hired("ann"), new_rate("Steam", 144))
+    quote_for(ann, "Large", rate, 1200, 100)
+    quote_for(ann, "Small", rate, 200, 100)
+    expect customers(ask(ann, "total in ($1,200.00)")) == "Large"
+    expect customers(ask(ann, "total > $1,000")) == "Large"
+
+    // Other commas still separate a list's values.
+    for list in ["$200,$1200", "$200, 1200", "$200,1200", "$1200,200", "1200,200", "$1,200,$200"] {
+      expect customers(ask(ann, "total in ({list})")) == "Small Large"
+    }
+
+    expect customers(ask(ann, "total in (1,200)")) == "Small"
+  })
+}
+
+test "dollars aren't taken for cents" {
+  with_server(() => {
+    (ann, rate) = (hired("ann"), new_rate("Steam", 144))
+    quote_for(ann, "Tiny", rate, 2, 100)
+    expect ask(ann, "total_cents = $200").status() == 400
+    expect customers(ask(ann, `total_cents = 200 and customer != "$5"`)) == "Tiny"
+  })
+}
+
 test "an estimator's list and searches have only their own jobs" {
   with_quotes((_, ann) => {
     expect customers(ask(ann, "")) == "Goldsmith Smith"
