@@ -1,5 +1,7 @@
+import random
 import server/scenarios { Reply, TestClient, day, wait }
 import ./main { bedroom, hired, l_shape, new_rate, post_quote, room_json, with_server }
+import ./amounts { dollars }
 
 with scenarios
 
@@ -81,6 +83,34 @@ test "dollars aren't taken for cents" {
     quote_for(ann, "Tiny", rate, 2, 100)
     expect ask(ann, "total_cents = $200").status() == 400
     expect customers(ask(ann, `total_cents = 200 and customer != "$5"`)) == "Tiny"
+  })
+}
+
+test "any total, typed as it's printed, finds the quotes that it should" {
+  with_server(() => {
+    (ann, rate) = (hired("ann"), new_rate("Steam", 144))
+
+    // From a few cents to millions of dollars. Each customer is named for their total.
+    var rng = random.new(3), totals = List<Int>()
+    for size in 0..18 {
+      (wide, long) = (1 + rng.below(2.pow(size) / 2 + 1), 1 + rng.below(2.pow(size) / 2 + 1))
+      quote_for(ann, "{wide * long}", rate, wide, long)
+      totals.insert(0, wide * long)
+    }
+
+    expect totals[0] > 100_000_000
+    for cents in totals {
+      (other, typed) = (totals[rng.below(totals.size)], dollars(cents))
+      for (filter, found) in [
+        ("total = {typed}", totals.filter(total => total == cents)),
+        ("{typed} < total", totals.filter(total => total > cents)),
+        ("total in ({typed},{dollars(other)})", totals.filter(total => [cents, other].has(total))),
+        ("total not in ({typed})", totals.filter(total => total != cents)),
+      ] {
+        expect customers(ask(ann, filter)) == found.map(total => "{total}").join(" ")
+        expect ask(ann, filter.replace("total", "total_cents")).status() == 400
+      }
+    }
   })
 }
 
