@@ -1,6 +1,7 @@
 // Finds past quotes by the conditions that staff type, such as
 //
 //     customer contains "smith" and date >= 2027-01-01 and total < 250.00
+import error
 import filters
 import json { Json }
 import sql { Row }
@@ -28,22 +29,28 @@ pub data Summary is Json, Row {
 
 // Returns the matching quotes that this user may see, newest first unless they ask for an order.
 pub fn find(user: MaybeStaff<Text>, edit tx: Tx, search: Search, paging: Paging) -> Page<Summary> {
-  filter = if search.filter.is_blank() {
-    filters.everything()
-  } else {
-    filters.parse(without_dollar_signs(search.filter))
-  }
-
+  filter = read_filter(search.filter)
   sort = filters.parse_sort(if search.sort.is_blank() { "-id" } else { search.sort })
   query = db_query.build("quotes", filter, sort, _ => searchable(user))
   query.page_in<Summary>(edit tx, paging.page())
 }
 
-// Totals are shown as $250.00, so staff type them that way, but to a filter a $ begins a parameter.
-// One that's inside quotes is part of a name, and is kept.
-fn without_dollar_signs(filter: Str) -> Text {
-  var kept = "", open_quote: Char? = none, is_escaped = false
-  for c in filter.chars {
+fn read_filter(typed: Str) -> filters.Filter {
+  if typed.is_blank() { return filters.everything() }
+  plain = with_plain_amounts(typed)
+  filter = filters.parse(plain)
+  if plain != typed and filter.paths() is some(fields) and fields.has(["total_cents"]) {
+    fail error.bad_request("total_cents isn't in dollars, so use total in a search that has a $")
+  }
+
+  filter
+}
+
+// Totals are shown as $1,250.00, so staff type them that way, but to a filter a $ begins a
+// parameter, and a comma ends a number. What's inside quotes is part of a name, and is kept.
+fn with_plain_amounts(filter: Str) -> Text {
+  var kept = "", open_quote: Char? = none, is_escaped = false, amount_end = 0
+  for (at, c) in unicode.char_indices(filter) {
     if is_escaped {
       is_escaped = false
     } else if open_quote is some(quote) {
@@ -52,6 +59,9 @@ fn without_dollar_signs(filter: Str) -> Text {
     } else if c is '"' | '\'' {
       open_quote = c
     } else if c == '$' {
+      amount_end = end_of_thousands(filter, filter.skip(at + 1, " "))
+      continue
+    } else if c == ',' and at < amount_end {
       continue
     }
 
@@ -59,6 +69,16 @@ fn without_dollar_signs(filter: Str) -> Text {
   }
 
   kept
+}
+
+const digits = ascii_set("0123456789")
+
+// Returns where a number like 12,345,678 ends, or `start` if there's no such number there.
+fn end_of_thousands(text: [u8], start: Int) -> Int {
+  var end = text.skip(start, digits)
+  if not 1 <= end - start <= 3 { return start }
+  while text.get(end) == ',' and text.skip(end + 1, digits) == end + 4 { end += 4 }
+  end
 }
 
 // What's saved beside a customer's name, so that "müller" finds "MÜLLER".

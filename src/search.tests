@@ -1,3 +1,4 @@
+import error
 import random
 import server/scenarios { Reply, TestClient, day, wait }
 import ./main { bedroom, hired, l_shape, new_rate, post_quote, room_json, with_server }
@@ -5,8 +6,12 @@ import ./amounts { dollars }
 
 with scenarios
 
-expect without_dollar_signs(`total > $5 and customer in ("A\"$", '$"') or total < $9`)
+expect with_plain_amounts(`total > $5 and customer in ("A\"$", '$"') or total < $9`)
   == `total > 5 and customer in ("A\"$", '$"') or total < 9`
+
+test "any text is read as a search, or refused" (start: Text, rest: Text) {
+  _ = read_filter("{start}${rest}") catch error.Error { status: 400, .. } { return }
+}
 
 // Makes a quote on each of three days from 2027-03-01, for $42.00, $91.00 and $133.00.
 fn with_quotes(scene: fn(TestClient, TestClient)) {
