@@ -119,6 +119,16 @@ test "any total, typed as it's printed, finds the quotes that it should" {
   })
 }
 
+test "a space at the end of part of a name counts" {
+  with_server(() => {
+    (ann, rate) = (hired("ann"), new_rate("Steam", 144))
+    for customer in ["Jo Smith", "Joan Goldsmith"] { quote_for(ann, customer, rate, 9, 9) }
+    expect customers(ask(ann, `customer starts_with "jo "`)) == "Jo Smith"
+    expect customers(ask(ann, `customer not contains " smith"`)) == "Joan Goldsmith"
+    expect customers(ask(ann, `customer = "jo smith "`)) == "Jo Smith"
+  })
+}
+
 test "an estimator's list and searches have only their own jobs" {
   with_quotes((_, ann) => {
     expect customers(ask(ann, "")) == "Goldsmith Smith"
