@@ -129,6 +129,46 @@ test "a space at the end of part of a name counts" {
   })
 }
 
+// Returns up to five letters or spaces: in lower case, and as someone might type them.
+fn drawn_name(edit rng: random.Rng) -> (Text, Text) {
+  spellings: List<List<Str>> = [[" "], ["a", "A"], ["ü", "Ü", "u\u{308}"]]
+  var plain = "", typed = ""
+  for _ in 0..1 + rng.below(5) {
+    ways = spellings[rng.below(spellings.size)]
+    plain.add(ways[0])
+    typed.add(ways[rng.below(ways.size)])
+  }
+
+  (plain, typed)
+}
+
+test "a search by customer ignores only how letters are typed, and spaces around a whole name" {
+  with_server(() => {
+    (ann, rate) = (hired("ann"), new_rate("Steam", 144))
+    var rng = random.new(4), saved = List<(Text, Text)>()
+    while saved.size < 20 {
+      (plain, typed) = drawn_name(edit rng)
+      if plain.is_blank() { continue }
+      quote_for(ann, typed, rate, 9, 9)
+      saved.insert(0, (copy plain.trim(), typed))
+    }
+
+    for _ in 0..40 {
+      (plain, typed) = drawn_name(edit rng)
+      for (filter, found) in [
+        ("customer contains '{typed}'", saved.filter(name => name.0.contains(plain))),
+        ("customer starts_with '{typed}'", saved.filter(name => name.0.starts_with(plain))),
+        ("customer like '%{typed}'", saved.filter(name => name.0.ends_with(plain))),
+        ("id > 0 and customer = '{typed}'", saved.filter(name => name.0 == plain.trim())),
+        ("id < 0 or '{typed}' < customer", saved.filter(name => name.0[..] > plain.trim())),
+        ("customer not in ('{typed}')", saved.filter(name => name.0 != plain.trim())),
+      ] {
+        expect customers(ask(ann, filter)) == found.map(name => name.1).join(" ")
+      }
+    }
+  })
+}
+
 test "an estimator's list and searches have only their own jobs" {
   with_quotes((_, ann) => {
     expect customers(ask(ann, "")) == "Goldsmith Smith"
