@@ -27,7 +27,7 @@
 - A wall's length is printed to the nearest inch, with ≈ if it was rounded. A wall that's drawn too short for its length to fit has none.
 - The firm's name isn't saved with a quote, so an old one is reprinted under today's `FIRM_NAME`.
 - Saving the same form again within a minute opens the first quote, and doesn't make another.
-- A search ignores case in a customer's name. It lists the newest first, 100 to a page.
+- A search ignores case in a customer's name, and spaces around the whole name. A space at the end of part of one counts, so `starts_with "jo "` doesn't find Joan. It lists the newest first, 100 to a page.
 - A search takes an amount as it's printed, such as `$1,200.00`. Without the dollar sign, a comma separates a list's values. A search that has both a dollar sign and `total_cents` is refused.
 - Two rates can't have names that differ only in case.
 - Office staff can make quotes too. They can add people up to their own rank, and disable or reset only those below it. A disabled estimator's quotes stay.

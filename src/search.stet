@@ -2,7 +2,7 @@
 //
 //     customer contains "smith" and date >= 2027-01-01 and total < 250.00
 import error
-import filters
+import filters { Filter, Operand, Value }
 import json { Json }
 import sql { Row }
 import time { Date }
@@ -35,7 +35,7 @@ pub fn find(user: MaybeStaff<Text>, edit tx: Tx, search: Search, paging: Paging)
   query.page_in<Summary>(edit tx, paging.page())
 }
 
-fn read_filter(typed: Str) -> filters.Filter {
+fn read_filter(typed: Str) -> Filter {
   if typed.is_blank() { return filters.everything() }
   plain = with_plain_amounts(typed)
   filter = filters.parse(plain)
@@ -43,7 +43,7 @@ fn read_filter(typed: Str) -> filters.Filter {
     fail error.bad_request("total_cents isn't in dollars, so use total in a search that has a $")
   }
 
-  filter
+  with_whole_names_trimmed(filter)
 }
 
 // Totals are shown as $1,250.00, so staff type them that way, but to a filter a $ begins a
@@ -84,8 +84,33 @@ fn end_of_thousands(text: [u8], start: Int) -> Int {
 // What's saved beside a customer's name, so that "müller" finds "MÜLLER".
 pub fn customer_key(customer: Str) -> Text { unicode.name_key(customer) }
 
-fn as_customer_key(value: filters.Value) -> filters.Value {
-  if value is :text(customer) { :text(customer_key(customer)) } else { value }
+// A search's text may be part of a name, such as "jo ", so the spaces at its ends are kept.
+fn as_customer_key(value: Value) -> Value {
+  :text(typed) = value else return value
+  words = unicode.trim(typed)
+  if words.is_empty() { value } else { :text(typed.replace(words, customer_key(words))) }
+}
+
+// A saved key has no spaces at its ends, so nor may a whole name that's compared with it.
+fn with_whole_names_trimmed(filter: Filter) -> Filter {
+  match filter {
+    :all_of(parts) => :all_of(parts.map(with_whole_names_trimmed))
+    :any_of(parts) => :any_of(parts.map(with_whole_names_trimmed))
+    :none_of(parts) => :none_of(parts.map(with_whole_names_trimmed))
+    :compare(_, :contains | :starts_with | :like, _) => filter
+    :compare(left, how, :value(name)) if is_customer(left) =>
+      :compare(left, how, :value(trimmed(name)))
+    :compare(:value(name), how, right) if is_customer(right) =>
+      :compare(:value(trimmed(name)), how, right)
+    :one_of(field, names) if is_customer(field) => :one_of(field, names.map(trimmed))
+    else => filter
+  }
+}
+
+fn is_customer(operand: Operand) -> Bool { operand is :field(name) and name.text == "customer" }
+
+fn trimmed(value: Value) -> Value {
+  if value is :text(name) { :text(unicode.trim(name)) } else { value }
 }
 
 fn searchable(user: MaybeStaff<Text>) -> db_query.Table {
