@@ -1,6 +1,6 @@
 // No route should be able to break the database's rules, so these send it statements of their own.
 import sql
-import server/scenarios
+import server/scenarios { wait }
 import server/test_db
 import ./main { bedroom, hired, l_shape, logged_in, new_rate, post_quote, room_json, with_server }
 
@@ -67,6 +67,35 @@ test "a quote's lines can't be changed, even if its total stays the same" {
         select quote_id, position + 3, 'Attic', outline, half_sq_inches, service, cents_per_sq_ft, price_cents
         from gone
         """,
+    ])
+  })
+}
+
+const adding_a_free_line: Sql = """
+  insert into quote_line
+  select quote_id, 4, name, outline, half_sq_inches, service, cents_per_sq_ft, price_cents
+  from quote_line where position = 3
+  """
+
+test "a quote can't gain a line from a writer who has a table of the same name" {
+  with_quote(() => {
+    expect breaks("quote_line_comes_with", [
+      "create temp table quote on commit drop as select * from quote",
+      "update quote set saved_in = pg_current_xact_id()",
+      "{adding_a_free_line}",
+    ])
+  })
+}
+
+// A restored backup has the old server's transaction numbers, and the new one gives them out again.
+test "a quote can't gain a line from a later transaction with the same number" {
+  with_quote(() => {
+    wait(1m)
+    expect breaks("quote_line_comes_with", [
+      "alter table quote disable trigger user",
+      "update quote set saved_in = pg_current_xact_id()",
+      "alter table quote enable trigger user",
+      "{adding_a_free_line}",
     ])
   })
 }
