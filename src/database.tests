@@ -87,6 +87,17 @@ test "a quote can't gain a line from a writer who has a table of the same name" 
   })
 }
 
+test "no trigger on a quote or a line looks for its tables where the writer chooses" {
+  with_server(() => {
+    expect test_db.rows("""
+      select tgname from pg_trigger join pg_proc on pg_proc.oid = tgfoid
+      where tgrelid in ('quote'::regclass, 'quote_line'::regclass) and not tgisinternal
+        and not exists (select from unnest(proconfig) setting where setting like 'search_path=%, pg_temp')
+      """)
+      == []
+  })
+}
+
 // A restored backup has the old server's transaction numbers, and the new one gives them out again.
 test "a quote can't gain a line from a later transaction with the same number" {
   with_quote(() => {
