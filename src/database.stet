@@ -117,5 +117,32 @@ pub Migrations is db.Schema {
           check (half_sq_inches = half_sq_inches_of(outline -> 'corners'))
         """,
     ),
+
+    // A quote's transaction is known by its start as well as its number, since a server that's
+    // restored from a dump gives out the old numbers again. The search path is fixed so that no
+    // table of the writer's own can stand in for `quote`.
+    db.step(
+      "quote_line_comes_at_the_same_time",
+      """
+        alter table quote add column saved_at timestamptz;
+        alter table quote alter column saved_at set default now();
+        create or replace function quote_line_comes_with_its_quote() returns trigger language plpgsql as $$
+        begin
+          if not exists (
+            select from quote
+            where id = new.quote_id and saved_in = pg_current_xact_id() and saved_at = now()
+          ) then
+            raise check_violation using
+              message = 'A saved quote cannot gain a line.', constraint = tg_name;
+          end if;
+          return null;
+        end $$;
+        do $$ begin
+          execute format(
+            'alter function quote_line_comes_with_its_quote() set search_path = %I, pg_temp',
+            current_schema());
+        end $$
+        """,
+    ),
   ]
 }

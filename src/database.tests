@@ -48,16 +48,16 @@ test "a saved quote can't be deleted" {
   })
 }
 
+const adding_a_free_line: Sql = """
+  insert into quote_line
+  select quote_id, 4, name, outline, half_sq_inches, service, cents_per_sq_ft, price_cents
+  from quote_line where position = 3
+  """
+
 test "a quote's lines can't be changed, even if its total stays the same" {
   with_quote(() => {
     expect breaks("quote_line_is_kept", ["delete from quote_line where position = 3"])
-    expect breaks("quote_line_comes_with_its_quote", [
-      """
-        insert into quote_line
-        select quote_id, 4, name, outline, half_sq_inches, service, cents_per_sq_ft, price_cents
-        from quote_line where position = 3
-        """,
-    ])
+    expect breaks("quote_line_comes_with_its_quote", ["{adding_a_free_line}"])
 
     // This replaces every line with another of the same price.
     expect breaks("quote_line_comes_with_its_quote", [
@@ -71,17 +71,11 @@ test "a quote's lines can't be changed, even if its total stays the same" {
   })
 }
 
-const adding_a_free_line: Sql = """
-  insert into quote_line
-  select quote_id, 4, name, outline, half_sq_inches, service, cents_per_sq_ft, price_cents
-  from quote_line where position = 3
-  """
-
 test "a quote can't gain a line from a writer who has a table of the same name" {
   with_quote(() => {
-    expect breaks("quote_line_comes_with", [
+    expect breaks("quote_line_comes_with_its_quote", [
       "create temp table quote on commit drop as select * from quote",
-      "update quote set saved_in = pg_current_xact_id()",
+      "update quote set saved_in = pg_current_xact_id(), saved_at = now()",
       "{adding_a_free_line}",
     ])
   })
@@ -102,7 +96,7 @@ test "no trigger on a quote or a line looks for its tables where the writer choo
 test "a quote can't gain a line from a later transaction with the same number" {
   with_quote(() => {
     wait(1m)
-    expect breaks("quote_line_comes_with", [
+    expect breaks("quote_line_comes_with_its_quote", [
       "alter table quote disable trigger user",
       "update quote set saved_in = pg_current_xact_id()",
       "alter table quote enable trigger user",
