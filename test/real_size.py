@@ -21,8 +21,9 @@ class Client:
         self.opener = urllib.request.build_opener(urllib.request.ProxyHandler({}), cookies)
         self.api("/api/login", {"name": name, "password": f"{name}-password"})
 
-    def send(self, path, body=None, kind="application/json", status=200):
-        request = urllib.request.Request(URL + path, body and body.encode(), {"content-type": kind})
+    def send(self, path, body=None, kind="application/json", status=200, key=None):
+        headers = {"content-type": kind} | ({"idempotency-key": key} if key else {})
+        request = urllib.request.Request(URL + path, body and body.encode(), headers)
         try:
             reply = self.opener.open(request, timeout=60)
         except urllib.error.HTTPError as refusal:
@@ -31,8 +32,8 @@ class Client:
         assert reply.status == status, (path, reply.status, text[-500:])
         return text
 
-    def api(self, path, value=None, status=200):
-        return json.loads(self.send(path, value and json.dumps(value), status=status))
+    def api(self, path, value=None, status=200, key=None):
+        return json.loads(self.send(path, value and json.dumps(value), status=status, key=key))
 
 
 def timed(what, action):
@@ -59,9 +60,10 @@ def largest_job(admin):
 
     room = {"name": name, "rate_id": rate, "corners": [{"x": x, "y": y} for x, y in corners]}
     job = {"customer": name, "address": name, "rooms": [room] * 200}
-    quote = timed("API", lambda: admin.api("/api/quotes", job, 201))
+    quote = timed("API", lambda: admin.api("/api/quotes", job, 201, key="largest"))
     assert quote["rooms"][199]["area_sq_in"] == area and quote["total_cents"] == 200 * price
     assert admin.api(f"/api/quotes/{quote['id']}") == quote
+    assert admin.api("/api/quotes", job, 201, key="largest") == quote
 
     page = timed("print", lambda: admin.send(f"/quotes/{quote['id']}"))
     assert printed_cents(page) == [price] * 200 + [200 * price]
