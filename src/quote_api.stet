@@ -2,8 +2,8 @@
 import error
 import json { Json }
 import time { Date }
-import server/db { Tx }
-import server/http { Created, MaybeStaff, SignedIn }
+import server/db { NoNote, Tx }
+import server/http { Created, MaybeStaff, Noted }
 import server/row_ids { Id }
 import server/verbs { Verbs }
 import ./access { Quotes, Rate }
@@ -16,7 +16,11 @@ import ./rates
 import ./search
 
 pub fn add_routes(edit router: http.Router<Text>) {
-  router.with(quotes.largest_job, group => group.change("POST /api/quotes", add_quote))
+  // A reply can be too large to keep for a retry, so only the quote's id is kept.
+  router.with(quotes.largest_job, group => {
+    group.change_then("POST /api/quotes", add_quote, show_added)
+  })
+
   router.query("GET /api/quotes", search.find)
   router.query("GET /api/quotes/:id", show_quote)
 }
@@ -42,10 +46,10 @@ spec fn NewQuote.asks_for(self, job: Job, price_list: [Rate]) -> Bool {
     and every at, sent in @rooms { sent.asks_for(job.rooms[at], price_list) }
 }
 
-fn add_quote(estimator: SignedIn<Text>, edit tx: Tx, new: NewQuote) -> Created<QuoteReply> {
+fn add_quote(user: MaybeStaff<Text>, edit tx: Tx, new: NewQuote) -> Noted<NoNote, Int> {
   // What's saved is the job that was sent, at the rates that it picked.
   claim before quotes.issue(whose, _, job) {
-    whose.id == estimator.id and any rates.all(_) returned listed { new.asks_for(job, listed) }
+    whose.id == user.caller.id and any rates.all(_) returned listed { new.asks_for(job, listed) }
   }
 
   // One crossed outline is enough for nothing to be saved, and a job with no fault isn't refused.
@@ -58,15 +62,24 @@ fn add_quote(estimator: SignedIn<Text>, edit tx: Tx, new: NewQuote) -> Created<Q
     if every sent in new.rooms { sent.is_valid(listed) } { quotes.issue called }
   }
 
-  // The reply shows the quote that was saved.
+  // The id that's passed on to show_added is the saved quote's.
   claim if succeeds {
-    any quotes.issue(_, _, _) returned quote { result.value.shows(quote) }
+    any quotes.issue(_, _, _) returned id { result.reply == id }
   }
 
   price_list = rates.all(edit tx)
   rooms = List.filled_by(new.rooms.size, at => checked_room(at + 1, new.rooms[at], price_list))
   job = Job { customer: new.customer, address: new.address, rooms }
-  Created(reply(quotes.issue(estimator, edit tx, job)))
+  Noted { note: (), reply: quotes.issue(user.caller, edit tx, job) }
+}
+
+fn show_added(user: MaybeStaff<Text>, edit tx: Tx, id: Int) -> Created<QuoteReply>? {
+  claim if succeeds {
+    result is some(created)
+      and any quotes.load(_, _, asked) returned quote { asked == id and created.value.shows(quote) }
+  }
+
+  Created(show_quote(user, edit tx, id))
 }
 
 fn checked_room(number: Int, new: NewRoom, price_list: [Rate]) -> Room {
@@ -108,9 +121,6 @@ data QuoteReply is Json {
   rooms: List<RoomReply>,
   total_cents: Int,
 }
-
-// The rooms are part of the quote, and are only ever deleted with it.
-QuoteReply is row_ids.Searchable { skip rooms }
 
 data RoomReply is Json {
   name: Text,

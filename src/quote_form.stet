@@ -78,7 +78,7 @@ fn issue_once(user: MaybeStaff<Text>, request: Request, job: Job) -> Int {
   digest = codec.hex(sha256.sha256(json.encode((job.customer, job.address, rooms))))
   key = repeats.key(request, whose: user.caller.id, text: digest, compared: digest, lifetime: 1m)
   db.transaction(tx => {
-    match tx.once(key, same => quotes.issue(user.caller, edit same, job).heading.id.value) {
+    match tx.once(key, same => quotes.issue(user.caller, edit same, job)) {
       :first(id) | :repeat(id) => id
       :running => fail repeats.still_running()
       :different => panic("the key is all that's compared")

@@ -45,14 +45,10 @@ data LineRow is Row {
 data SavedOutline { corners: List<Corner> }
 SavedOutline is Json { is_saved = true }
 
-// Prices a job, and saves it as one of the estimator's.
-pub fn issue(estimator: SignedIn<Text>, edit tx: Tx, job: Job) -> Quote {
-  claim if succeeds {
-    result.bill.lines.size == job.rooms.size
-      and every at, room in job.rooms { result.bill.lines[at].is_for(room) }
-  }
-
-  // The lines that are sent to the database are those too, numbered in order.
+// Prices a job, and saves it as one of the estimator's. Returns the quote's id.
+pub fn issue(estimator: SignedIn<Text>, edit tx: Tx, job: Job) -> Int {
+  // The job's rooms are sent to the database, each priced, and numbered in order.
+  claim if succeeds { Tx.insert_all<Lines, sql.OneOwner, LineRow> called }
   claim before Tx.insert_all<Lines, sql.OneOwner, LineRow>(_, _, saved, _) {
     saved.size == job.rooms.size and every at, room in job.rooms {
       saved[at].position == at + 1 and to_line(saved[at]).is_for(room)
@@ -63,17 +59,17 @@ pub fn issue(estimator: SignedIn<Text>, edit tx: Tx, job: Job) -> Quote {
   name = row.required(
     tx.one<Text>("select name from {members_sql.member_names()} where id = {estimator.id}")
   )
-  heading = row.required(tx.execute_one<Heading>("""
+  id = row.required(tx.execute_one<Int>("""
     insert into {access.own_quotes(estimator)}
       (customer, customer_key, address, date, estimator, total_cents)
     values ({job.customer}, {search.customer_key(job.customer)}, {job.address}, {firm.today()},
       {name}, {bill.total_cents})
-    returning *
+    returning id
     """))
 
   rows = List.filled_by(bill.lines.size, at => to_row(at + 1, bill.lines[at]))
-  _ = tx.insert_all(access.lines_of_own_quote(estimator, heading.id.value), rows)
-  Quote { heading, bill }
+  _ = tx.insert_all(access.lines_of_own_quote(estimator, id), rows)
+  id
 }
 
 // Another estimator's quote gets 404, as if it didn't exist. The prices are the saved ones, and the
