@@ -38,6 +38,14 @@ test "a job with a crossed outline is rejected by name, and nothing of it is sav
   })
 }
 
+test "a crossed outline is rejected by name even if its rate is unknown too" {
+  with_server(() => {
+    refused = post_quote(hired("ann"), "Smith", [room_json("Den", 1, bow_tie)])
+    expect refused.status() == 422 and refused.text_at("code") == "edges_cross"
+    expect refused.contains("edge 1 from (0, 0) to (120, 144) crosses edge 3")
+  })
+}
+
 test "a job needs rooms, known rates, and corners in whole inches" {
   with_server(() => {
     (ann, steam) = (hired("ann"), new_rate("Steam", 35))
