@@ -9,7 +9,7 @@ import server/verbs { Verbs }
 import ./access { Quotes, Rate }
 import ./area { Corner }
 import ./label { Label }
-import ./outline { Outline }
+import ./outline { Flaw, Outline }
 import ./pricing { Line, Room, max_rooms }
 import ./quotes { Job, Quote }
 import ./rates
@@ -85,6 +85,11 @@ fn show_added(user: MaybeStaff<Text>, edit tx: Tx, id: Int) -> Created<QuoteRepl
 fn checked_room(number: Int, new: NewRoom, price_list: [Rate]) -> Room {
   claim succeeds == new.is_valid(price_list)
   claim if succeeds { new.asks_for(result, price_list) }
+
+  // An outline's crossing is found, whatever else is wrong with the room.
+  claim if new.corners.size <= area.max_corners and outline.crosses_itself(new.corners) {
+    Outline.new failed Flaw.edges_cross(_)
+  }
 
   rate = price_list.first_where(rate => rate.id.value == new.rate_id) else fail refusal(
     error.new(422, code: "unknown_rate"),
