@@ -91,16 +91,16 @@ fn checked_room(number: Int, new: NewRoom, price_list: [Rate]) -> Room {
     Outline.new failed Flaw.edges_cross(_)
   }
 
+  checked = Outline(outline.without_closing_corner(new.corners)) catch flaw {
+    fail refusal(error.new(422, code: "{flaw.code()}"), number, new, "{flaw}")
+  }
+
   rate = price_list.first_where(rate => rate.id.value == new.rate_id) else fail refusal(
     error.new(422, code: "unknown_rate"),
     number,
     new,
     "its rate isn't on the price list",
   )
-  checked = Outline(outline.without_closing_corner(new.corners)) catch flaw {
-    fail refusal(error.new(422, code: "{flaw.code()}"), number, new, "{flaw}")
-  }
-
   rate.applied_to(new.name, checked)
 }
 
