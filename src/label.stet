@@ -11,3 +11,4 @@ fn is_label(text: Str) -> Bool {
 
 expect Label.of("Müller & Sons") is not none
 expect Label.of(each("", " ", "\u{a0}", "a\0b", "a\nb", "a".repeat(201))) is none
+expect Label.of(each("a\u{85}b", "a\u{2028}b", "a\u{2029}b")) is none
