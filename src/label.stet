@@ -12,3 +12,11 @@ fn is_label(text: Str) -> Bool {
 expect Label.of("Müller & Sons") is not none
 expect Label.of(each("", " ", "\u{a0}", "a\0b", "a\nb", "a".repeat(201))) is none
 expect Label.of(each("a\u{85}b", "a\u{2028}b", "a\u{2029}b")) is none
+
+test "a label may hold any character but a control or a line break" {
+  for code in 0..=0x10_ffff {
+    c = Char.of(u32(code)) else continue
+    is_refused = unicode.category(c) is :control | :line_separator | :paragraph_separator
+    expect (Label.of("a{c}b") is none) == is_refused
+  }
+}
