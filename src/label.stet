@@ -6,7 +6,7 @@ pub type Label = Text where is_label(it), "must be one line of 1 to 200 characte
 fn is_label(text: Str) -> Bool {
   text.char_count() <= 200
     and not unicode.trim(text).is_empty()
-    and text.chars.all(c => not c is '\0'..='\x1f' | '\x7f')
+    and text.chars.all(c => not c is '\0'..='\x1f' | '\x7f'..='\u{9f}' | '\u{2028}' | '\u{2029}')
 }
 
 expect Label.of("Müller & Sons") is not none
