@@ -94,3 +94,24 @@ test "a double click saves one quote, but a change or a later try saves another"
     expect test_db.rows("select id from quote").size == 5
   })
 }
+
+// Two flats in one block can have the same rooms, and each needs a quote of its own.
+test "a form that differs in any one field isn't taken for a double click" {
+  with_ann(ann => {
+    expect new_rate("Dry", 35) == 2
+    form = "customer=Smith&address=Flat+1&{bedroom}&save=true"
+    _ = ann.post("/quotes", form)
+    for at, (field, changed) in [
+      ("Smith", "Jones"),
+      ("Flat+1", "Flat+2"),
+      ("Flat+1", ""),
+      ("Bedroom", "Study"),
+      ("rate=1", "rate=2"),
+      ("120,0+120,144+0,144", "144,0+144,120+0,120"),
+      ("&save", "&name=Nook&rate=1&corners=0,0+9,0+0,9&save"),
+    ] {
+      _ = ann.post("/quotes", form.replace(field, changed))
+      expect ann.path == "/quotes/{at + 2}"
+    }
+  })
+}
