@@ -1,3 +1,4 @@
+import html
 import tasks
 import server/scenarios { wait }
 import server/test_db
@@ -112,6 +113,46 @@ test "a form that differs in any one field isn't taken for a double click" {
     ] {
       _ = ann.post("/quotes", form.replace(field, changed))
       expect ann.path == "/quotes/{at + 2}"
+    }
+  })
+}
+
+// What a browser would send from the page's job form, if nobody touched it.
+fn as_sent(page: Str) -> Text {
+  var fields = List<(Text, Text)>(), is_in_textarea = false
+  for token in html.tokens(page) {
+    match token {
+      :start(tag) => {
+        value: Text = tag.get("value") else ""
+        if tag.name is "input" | "select" | "textarea" {
+          fields.push((tag.get("name") else panic("a field has a name"), value))
+        } else if tag.name == "option" and tag.get("selected") is not none {
+          fields[fields.size - 1].1 = value
+        }
+
+        is_in_textarea = tag.name == "textarea"
+      }
+      :text(words) if is_in_textarea => fields[fields.size - 1].1.add(words)
+      else => is_in_textarea = false
+    }
+  }
+
+  fields.map(((name, value)) => "{name}={value.percent_encode()}").join("&")
+}
+
+test "a job is the same after it's checked, and after it's copied" {
+  with_ann(ann => {
+    // The price list is in order of name, so these are listed before and after Steam.
+    expect new_rate("Dry", 50) == 2 and new_rate("Wet", 70) == 3
+    (heading, hall) = ("customer=O'Hara+%26+%22Co%22&address=Flat+%3C1%3E", "0,0+90,0+90,9+0,40")
+    form =
+      "{heading}&{bedroom}&name=Hall&rate=2&corners={hall}&name=Nook&rate=3&corners=0,0+9,0+0,9"
+    _ = ann.post("/quotes", "{form}&save=true")
+    typed = ann.get("/api/quotes/1").body
+    for at, page in [ann.post("/quotes", form), ann.get("/quotes/1/copy")] {
+      wait(2m)
+      _ = ann.post("/quotes", "{as_sent(page.body)}&save=true")
+      expect ann.get("/api/quotes/{at + 2}").body == typed.replace(`"id":1`, "\"id\":{at + 2}")
     }
   })
 }
