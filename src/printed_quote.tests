@@ -1,5 +1,6 @@
 import random
 import server/scenarios
+import ./area { corners_at }
 import ./main { bedroom, hired, l_shape, new_rate, post_quote, room_json, with_server }
 
 with scenarios
@@ -30,6 +31,26 @@ test "the printed quote has a sketch, an area and a price for each room" {
     expect printed.body.count("<polygon") == 2
     expect printed_amounts(printed.body) == [4200, 9100, 13_300]
     expect hired("bob").get("/quotes/{made.int_at("id")}").status() == 404
+  })
+}
+
+test "each row has its own room's sketch" {
+  with_server(() => {
+    (ann, steam) = (hired("ann"), new_rate("Steam", 35))
+    outlines: List<List<(area.Inches, area.Inches)>> = [
+      [(0, 0), (120, 0), (120, 144), (0, 144)],
+      [(0, 240), (120, 240), (120, 144), (180, 144), (180, 0), (0, 0)],
+      [(-5, -5), (30, 0), (0, 50)],
+    ]
+    _ = post_quote(ann, "Smith", List.filled_by(3, at => {
+      room_json("Room {at}", steam, outlines[at].map(((x, y)) => (Int(x), Int(y))))
+    }))
+
+    page = ann.get("/quotes/1").body
+    for at, points in outlines {
+      drawn = sketch.of_room(corners_at(points)).into_text()
+      expect page.contains("<td>{drawn}</td>\n<td><b>Room {at}</b>")
+    }
   })
 }
 
