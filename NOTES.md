@@ -1,34 +1,48 @@
 # Notes
 
 ## Open questions
-- **May an estimator tell how many quotes the others make?** Quotes are numbered across the firm, so the gaps in an estimator's own numbers count everyone else's. They learn nothing else about them. Hiding that would take random numbers, or a series for each estimator.
-- **Is an outline that touches itself, without crossing, a room?** The spec only rejects edges that cross. An outline that touches itself or doubles back is rejected too, since it's most often a slip, and it can hide a crossing at a corner. Measure a room with an island as two rooms.
-- **How is a room's price rounded?** The spec doesn't say. It's the exact area times the rate, rounded once to the nearest cent, with half a cent going up.
-- **Who sets rates and adds accounts?** The spec doesn't say. Office staff do, through the API, as there are no pages for it. They choose a person's first password and can reset it, so they could sign in as an estimator.
-- **Can a quote be changed or deleted?** The spec doesn't say, so it can't, even in SQL. To revise one, copy it to a new quote. Erasing a customer's details would take a migration.
-- **Should a reprint have the firm's old name?** The name isn't saved with a quote, so an old one is reprinted under today's `FIRM_NAME`. That's the one exception to rule 5. Saving it with each quote would only cover those made afterward.
-- **Should an account have a limit on how much it saves?** The spec gives none, so there's none. The largest job is about 1 MB of text, takes under a second to save, and can't be deleted.
+None.
 
 ## Rules that must always hold
 1. A room's area is exactly what the shoelace formula gives for its corners.
 2. Walking a room clockwise or counter-clockwise gives the same area.
 3. An outline that crosses itself is never priced, and the rejection names two edges that really do cross.
 4. A quote's total is the sum of its printed room lines, to the cent.
-5. A quote that a customer was given never changes, even when the rates do. It's never deleted, and never gains or loses a line.
-6. An estimator sees only their own jobs. Only office staff see everyone's.
-7. Each room is priced from the corners that were sent, at the rate that was picked. A job with a rejected room saves nothing.
+5. A quote that a customer was given never changes, even when the rates do. It's never deleted, and never gains or loses a line. The firm's name is the one exception: a reprint carries today's `FIRM_NAME`.
+6. An estimator sees only their own jobs. Only office staff see everyone's. Quotes are numbered across the firm, so the gaps in an estimator's own numbers count the others' quotes, but tell nothing else about them.
+7. Each room is priced from the corners or the measurement that was sent, at the rate that was picked. A job with a rejected room saves nothing.
+8. A measured room has exactly the walls that were typed, in order. None is stretched, dropped or added, and a walk that doesn't return to its start is never priced.
+9. A measured room has the same area and price as its corners would have.
 
 ## Other rules
 - An outline is also rejected if it has under 3 corners, the same corner twice in a row, or no area. The first corner may be listed again at the end.
+- An outline that touches itself or doubles back is rejected, like one that crosses. A room with an island is measured as two rooms.
+- A room's price is its exact area times the rate, rounded once to the nearest cent, with half a cent going up.
 - Edge 1 runs from the first corner to the second. If several pairs of edges cross, the first pair is named. Edges that meet at a corner of the outline are said to touch.
-- If several rooms are rejected, the API names the first, and the form marks them all. A flaw in a room's outline is named ahead of an unknown rate.
+- If several rooms are rejected, the API names the first, and the form marks them all. A fault in a room's measurement or outline is named ahead of an unknown rate.
 - A job has 1 to 200 rooms, and a room up to 200 corners, each within 100,000 inches of 0 both ways. A rate is 0 to 100,000 whole cents per square foot. A name or an address is one line of up to 200 characters. The form drops spaces at its ends, and the API keeps them.
+- An account has no limit on how much it saves.
+- A quote can't be changed or deleted, even in SQL. To revise one, copy it to a new quote. Erasing a customer's details would take a migration.
 - A closet is priced as part of a room's outline, or as a room of its own. Each room has its own coordinates, so rooms aren't checked for overlap.
 - A quote uses the rates as they are when the request to save it is read, even if the form showed others at its last check. There's no tax and no minimum charge.
 - Square feet are printed to two places, beside the exact square inches that the price comes from. In a sketch, x runs right and y runs up.
 - A wall's length is printed to the nearest inch, with ≈ if it was rounded. A wall that's drawn too short for its length to fit has none.
-- Saving the same form again within a minute opens the first quote, and doesn't make another.
+- Saving the same form again within a minute opens the first quote, and doesn't make another. A room that's measured in other words makes it a different form, even if its corners are the same.
 - A search ignores case in a customer's name, and spaces around the whole name. A space at the end of part of one counts, so `starts_with "jo "` doesn't find Joan. It lists the newest first, 100 to a page.
 - A search takes an amount as it's printed, such as `$1,200.00`. Without the dollar sign, a comma separates a list's values. A search that has both a dollar sign and `total_cents` is refused.
 - Two rates can't have names that differ only in case, as the database's locale defines it. They can differ by just a space.
+- Office staff set rates and add accounts, through the API. They choose a person's first password and can reset it, so they could sign in as an estimator.
 - Office staff can make quotes too. They can add people up to their own rank, and disable or reset only those below it. A disabled estimator's quotes stay.
+
+### Measured rooms
+- A room is given by its corners, a size or a walk, and one job may mix them. In the API it has `corners` or `measured`, and both or neither gets 400. A null counts as left out.
+- A length is whole feet, inches or both, and is more than zero. After feet, the inches are 0 to 11 and need no mark. Any other number needs its unit: `'`, `ft`, `’` or `′` for feet, and `"`, `in`, `”` or `″` for inches. Case doesn't matter, and spaces between the parts are optional.
+- A size is two lengths with `x` or `×` between them, across and then up.
+- A walk starts at 0,0. A wall is `right`, `left`, `up` or `down`, or its first letter, and a length. A slanted wall is one move across and one up or down, joined by `+`. Each wall is one edge, even in line with the one before.
+- Walls are parted by any run of commas, spaces and line breaks, which may also begin or end a walk. `R2'U2'` is refused, since it could be two walls or a slanted one. A wall can't go on past a comma or a line break.
+- A walk's last word may be `close`, which is a straight wall back to the start, or nothing if it's already there.
+- Text that can't be read, text of over 4,000 characters and a corner beyond the limit are `bad_measurement`, which quotes the first length or wall at fault and says what was expected. Text that's too long is refused unread, and only its start is quoted. A line break counts as one character, even as the CR LF that a browser sends.
+- Next, a walk that doesn't end where it began is `not_closed`, with the gap in feet and inches. The form draws it with the gap marked.
+- Last, the corners have to meet the rules for any outline, with the same codes. Walls that cross or touch are named by number and as typed, and `close` is a wall too.
+- A quote keeps a measured room's text exactly as it was sent, by the form too. The API's reply gives it, a copy puts it back in the box, and the printed quote doesn't show it.
+- The form takes a box for corners if it starts with one, or has only numbers and the punctuation of corners. It takes anything else for a size or a walk.
