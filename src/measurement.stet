@@ -1,4 +1,5 @@
-// A room as an estimator measures it, in feet and inches, such as the size `10'6" x 12'`.
+// A room as an estimator measures it, in feet and inches. That's a size, such as `10'6" x 12'`, or
+// a walk along its walls, such as `right 12', up 10', left 12', close`.
 import unicode
 import ./area { Inches, max_inches }
 import ./walk { Move, Walk, Wall }
@@ -14,19 +15,25 @@ pub BadMeasurement is Shown {
 
 pub type Expected =
   | shorter_text
-  | size
+  | size_or_walk
+  | direction
+  | across_and_up
+  | nothing_after_close
   | length
   | inches_after_feet
   | more_than_zero
   | nearer_corner
 
 table Expected.words(self) -> Text {
-  :shorter_text      => "at most {max_chars.with_commas()} characters"
-  :size              => "a size, such as 10' x 12'"
-  :length            => "a length in whole feet or inches, with its unit, such as 10', 126\" or 10'6\""
-  :inches_after_feet => "0 to 11 inches after the feet"
-  :more_than_zero    => "a length of more than zero"
-  :nearer_corner     => "every corner to be within {max_inches.with_commas()} inches of the start"
+  :shorter_text        => "at most {max_chars.with_commas()} characters"
+  :size_or_walk        => "a size, such as 10' x 12', or a walk, such as right 10', up 12', close"
+  :direction           => "a direction (right, left, up or down) and a length"
+  :across_and_up       => "a slanted wall to be one move across and one up or down, such as L2'+U2'"
+  :nothing_after_close => "nothing after close"
+  :length              => "a length in whole feet or inches, with its unit, such as 10', 126\" or 10'6\""
+  :inches_after_feet   => "0 to 11 inches after the feet"
+  :more_than_zero      => "a length of more than zero"
+  :nearer_corner       => "every corner to be within {max_inches.with_commas()} inches of the start"
 }
 
 pub fn parse(text: Str) -> Walk {
@@ -35,14 +42,99 @@ pub fn parse(text: Str) -> Walk {
     fail BadMeasurement { piece: "{unicode.trim(text).first_bytes(20)}…", expected: :shorter_text }
   }
 
-  parse_size(unicode.trim(text))
+  trimmed = unicode.trim(text)
+  if is_walk(trimmed) { parse_walk(split_walls(trimmed)) } else { parse_size(trimmed) }
+}
+
+fn is_walk(text: Str) -> Bool { text.starts_with(",") or starts_with_a_word(text) }
+
+// A unit doesn't count, since it's part of a length.
+fn starts_with_a_word(text: Str) -> Bool {
+  cut_after_letters(text).0.lower_ascii() is not "" | "ft" | "in"
+}
+
+fn cut_after_letters(text: Str) -> (Str, Str) {
+  unicode.split_prefix_where(text, c => unicode.is_letter(c))
+}
+
+// ## Walks
+
+fn parse_walk(pieces: [Str]) -> Walk {
+  var walk = Walk()
+  for at, piece in pieces {
+    if is_close(piece) {
+      if pieces.get(at + 1) is some(next) {
+        fail BadMeasurement { piece: next, expected: :nothing_after_close }
+      }
+
+      walk.close(piece)
+    } else {
+      wall = parse_wall(piece) catch expected { fail BadMeasurement { piece, expected } }
+      walk.add(wall) catch _ { fail BadMeasurement { piece, expected: :nearer_corner } }
+    }
+  }
+
+  walk
+}
+
+fn is_close(piece: Str) -> Bool { piece.equals_no_case_ascii("close") }
+
+// Returns each wall's text. Only the commas and the spaces between walls are left out.
+fn split_walls(text: Str) -> List<Str> {
+  var pieces = List<Str>()
+  for line in unicode.split_where(text, c => c is ',' | '\n' | '\r') {
+    var start = 0, is_after_space = false
+    for (at, c) in unicode.char_indices(line) {
+      if is_after_space and starts_a_wall(line[start..at], line[at..]) {
+        pieces.push(unicode.trim(line[start..at]))
+        start = at
+      }
+
+      is_after_space = c.is_space()
+    }
+
+    pieces.push(unicode.trim(line[start..]))
+  }
+
+  pieces.filter(piece => not piece.is_empty())
+}
+
+// A wall has spaces of its own, so a space only ends one if a new word follows it.
+fn starts_a_wall(before: Str, rest: Str) -> Bool {
+  starts_with_a_word(rest) and not unicode.trim(before).ends_with("+")
+}
+
+fn parse_wall(typed: Str) -> Wall {
+  (first, rest) = typed.cut('+')
+  (right, up) = parse_move(first)
+  second = rest else return Wall { right, up, typed }
+  if second.has('+') { fail Expected.across_and_up }
+  match ((right, up), parse_move(second)) {
+    ((across, 0), (0, rise)) | ((0, rise), (across, 0)) => Wall { right: across, up: rise, typed }
+    else => fail Expected.across_and_up
+  }
+}
+
+// Returns how far it goes to the right, and how far up.
+fn parse_move(text: Str) -> (Move, Move) {
+  (direction, length) = cut_after_letters(unicode.trim(text))
+  match direction.lower_ascii() {
+    "right" | "r" => (parse_length(length), 0)
+    "left" | "l" => (-parse_length(length), 0)
+    "up" | "u" => (0, parse_length(length))
+    "down" | "d" => (0, -parse_length(length))
+    else => fail Expected.direction
+  }
 }
 
 // ## Sizes
 
 fn parse_size(size: Str) -> Walk {
   sides = unicode.split_where(size, c => c is 'x' | 'X' | '×').map(side => unicode.trim(side))
-  if sides.size != 2 or sides.has("") { fail BadMeasurement { piece: size, expected: :size } }
+  if sides.size != 2 or sides.has("") {
+    fail BadMeasurement { piece: size, expected: :size_or_walk }
+  }
+
   across = parse_side(sides[0])
   up = parse_side(sides[1])
   var walk = Walk()
