@@ -105,7 +105,7 @@ spec fn length_mark(inches: Int, wall: Edge) -> [u8] {
 }
 
 // With prime marks, as on a plan.
-fn feet_and_inches(inches: Int) -> Text {
+pub fn feet_and_inches(inches: Int) -> Text {
   if inches < 12 { return "{inches}\u{2033}" }
   if inches % 12 == 0 {
     "{inches / 12}\u{2032}"

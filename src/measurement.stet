@@ -26,7 +26,7 @@ pub type Expected =
 
 table Expected.words(self) -> Text {
   :shorter_text        => "at most {max_chars.with_commas()} characters"
-  :size_or_walk        => "a size, such as 10' x 12', or a walk, such as right 10', up 12', close"
+  :size_or_walk        => "a size, such as 10' x 12', or a walk, such as R10' U12' L10' D12'"
   :direction           => "a direction (right, left, up or down) and a length"
   :across_and_up       => "a slanted wall to be one move across and one up or down, such as L2'+U2'"
   :nothing_after_close => "nothing after close"

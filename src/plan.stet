@@ -1,0 +1,77 @@
+// A room's shape as the estimator gave it, by its corners or by a measurement. Either way it comes
+// to corners, which are checked and priced by the same code.
+import ./amounts { feet_and_inches }
+import ./area { Corner }
+import ./measurement { BadMeasurement }
+import ./outline { Flaw, NumberedEdge, Outline }
+import ./walk { Walk }
+
+pub type Plan = corners(List<Corner>) | measured(Measured)
+
+// Only a walk that returns to its start can be part of a plan, so no other can be priced.
+pub type Measured { pub readonly text: Text, pub readonly walk: Walk }
+  claim @walk.is_closed()
+
+// Why a measurement doesn't come to corners.
+pub type Fault = bad_measurement(BadMeasurement) | not_closed(Walk)
+
+pub fn of_measurement(text: Str) -> Plan {
+  walk = measurement.parse(text) catch e { fail Fault.bad_measurement(e) }
+  if not walk.is_closed() { fail Fault.not_closed(walk) }
+  :measured(Measured { text, walk })
+}
+
+// A measured room's first corner is listed again at the end, as a typed one may be.
+pub fn Plan.corner_list(self) -> [Corner] {
+  match self {
+    :corners(sent) => sent
+    :measured(room) => room.walk.path
+  }
+}
+
+pub fn Plan.measured_text(self) -> Text? {
+  if self is :measured(room) { room.text } else { none }
+}
+
+pub fn Plan.outline(self) -> Outline { Outline(outline.without_closing_corner(@corner_list())) }
+
+// Whoever measured a room never saw its corners, so its walls are named as they were typed.
+pub fn Plan.explain(self, flaw: Flaw) -> Text {
+  :measured(room) = self else return "{flaw}"
+  match flaw {
+    :edges_cross(pair) => "{room.wall_words(pair.first)} crosses {room.wall_words(pair.second)}"
+    :edges_touch(pair) => "{room.wall_words(pair.first)} touches {room.wall_words(pair.second)}"
+    :too_few_corners | :too_many_corners | :repeated_corner(_) | :no_area => "{flaw}"
+  }
+}
+
+fn Measured.wall_words(self, edge: NumberedEdge) -> Text {
+  "wall {edge.number} ({@walk.walls[edge.number - 1].typed})"
+}
+
+pub table Fault.code(self) -> Literal {
+  :bad_measurement(_) => "bad_measurement"
+  :not_closed(_)      => "not_closed"
+}
+
+pub Fault is Shown {
+  fn text(self) -> Text {
+    match self {
+      :bad_measurement(bad) => "{bad}"
+      :not_closed(walk) => "the walls end {gap_words(walk.end())} from where they began"
+    }
+  }
+}
+
+fn gap_words(end: Corner) -> Text {
+  var parts = List<Text>()
+  if end.x != 0 {
+    parts.push("{feet_and_inches(end.x.abs())} {if end.x > 0 { "right" } else { "left" }}")
+  }
+
+  if end.y != 0 {
+    parts.push("{feet_and_inches(end.y.abs())} {if end.y > 0 { "up" } else { "down" }}")
+  }
+
+  parts.join(" and ")
+}
