@@ -24,8 +24,8 @@ pub Role is Json
 pub type Rates {}
 pub data Rate is Json, Row { id: Id<Rates>, name: Text, cents_per_sq_ft: CentsPerSqFt }
 
-pub fn Rate.applied_to(self, room_name: Str, take outline: Outline) -> Room {
-  Room { name: room_name, outline, service: @name, cents_per_sq_ft: @cents_per_sq_ft }
+pub fn Rate.applied_to(self, room_name: Str, take outline: Outline, take measured: Text?) -> Room {
+  Room { name: room_name, outline, measured, service: @name, cents_per_sq_ft: @cents_per_sq_ft }
 }
 
 pub spec fn has_rate(price_list: [Rate], rate_id: Int) -> Bool {

@@ -2,7 +2,9 @@ import json
 import server/access_test { Customer }
 import server/scenarios { Reply, TestClient, anonymous }
 import server/two_worlds
-import ./main { bedroom, hired, l_shape, logged_in, new_rate, post_quote, room_json, with_server }
+import ./main {
+  bedroom, hired, l_shape, logged_in, measured_json, new_rate, post_quote, room_json, with_server,
+}
 
 // The price list is the whole firm's, so it's made before any estimator comes.
 const rate_id = 1
@@ -16,7 +18,10 @@ fn with_price_list(scene: fn()) {
 
 fn set_up_estimator(name: Str) -> Customer {
   estimator = hired(name)
-  rooms = [room_json("{name}'s den", rate_id, bedroom)]
+  rooms = [
+    room_json("{name}'s den", rate_id, bedroom),
+    measured_json("{name}'s hall", rate_id, "3' x 9'"),
+  ]
   for _ in 0..2 {
     _ = post_quote(estimator, "{name}'s customer", rooms, "1 {name} Street")
   }

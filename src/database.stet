@@ -144,5 +144,11 @@ pub Migrations is db.Schema {
         end $$
         """,
     ),
+
+    // The size or the walk that was typed. It's null for a room that was given by its corners.
+    db.step(
+      "quote_line_keeps_what_was_measured",
+      "alter table quote_line add column measured text",
+    ),
   ]
 }

@@ -168,6 +168,8 @@ test "a quote from before these rules is kept, and they cover it" {
   settings: [Str] = ["ADMIN_NAME=admin", "ADMIN_PASSWORD=admin-password"]
   test_db.run(main.main, first_release, settings: settings, inserts: old_rows, () => {
     expect logged_in("admin").get("/api/quotes/1").int_at("rooms.0.price_cents") == 18
+    expect not logged_in("admin").get("/api/quotes/1").contains("measured")
+    expect logged_in("admin").get("/quotes/1/copy").contains(">0,0 12,0 0,12</textarea>")
     expect breaks("quote_is_kept", ["delete from quote"])
     expect breaks("quote_line_comes_with_its_quote", [
       "insert into quote_line select 1, 2, name, outline, 144, 'Free', 0, 0 from quote_line",

@@ -110,7 +110,7 @@ pub fn TypedRoom.judge(self, price_list: [Rate]) -> Verdict {
   name = as_label(@name) else return :bad("it needs a name, of up to 200 characters")
   rate = price_list.first_where(rate => @rate.to_int() == rate.id.value)
     else return :bad("it needs a service from the price list")
-  :good(rate.applied_to(name, checked))
+  :good(rate.applied_to(name, checked, none))
 }
 
 pub data NotReady { why: Text }

@@ -59,6 +59,53 @@ pub fn room_json(name: Str, rate_id: Int, points: [(Int, Int)]) -> Text {
   "\{\"name\":{json.quote(name)},\"rate_id\":{rate_id},\"corners\":[{corners}]}"
 }
 
+pub fn measured_json(name: Str, rate_id: Int, measured: Str) -> Text {
+  json.object().put("name", name).put("rate_id", rate_id).put("measured", measured).finish()
+}
+
+// Measurements, each with its corners, its square inches and its price at 35 cents.
+pub const measured_rooms: [(Str, Str, Int, Int)] = [
+  (`10'6" x 12'`, "0,0 126,0 126,144 0,144", 18_144, 4410),
+  ("126in×12FT", "0,0 126,0 126,144 0,144", 18_144, 4410),
+  ("10’ 6 X 12′", "0,0 126,0 126,144 0,144", 18_144, 4410),
+  (`right 15', up 10', left 5', up 4'6", left 10', down 14'6"`, l_corners, 28_080, 6825),
+  (`right 15', up 10', left 5', up 4'6", left 10', close`, l_corners, 28_080, 6825),
+  (`right 15', up 10', left 5', up 4'6", left 10', down 14'6", close`, l_corners, 28_080, 6825),
+  ("R12' U10' L2' L2'+U2' L4' D2'+L2' L2' D10'", bay_corners, 19_008, 4620),
+]
+
+const l_corners: Str = "0,0 180,0 180,120 120,120 120,174 0,174"
+const bay_corners: Str = "0,0 144,0 144,120 120,120 96,144 48,144 24,120 0,120"
+
+// Measurements that are rejected, each with its code and words from the reason.
+pub const rejected_measurements: [(Str, Str, Str)] = [
+  (
+    `right 12', up 10', left 11'9", down 9'`,
+    "not_closed",
+    "the walls end 3\u{2033} right and 1\u{2032} up from where they began",
+  ),
+  (
+    `right 12', up 10', left 12'3", down 10'`,
+    "not_closed",
+    "the walls end 3\u{2033} left from where they began",
+  ),
+  (
+    "right 10', up 10', left 5', down 12', left 5', up 2'",
+    "edges_cross",
+    "wall 1 (right 10') crosses wall 4 (down 12')",
+  ),
+  ("R10' L5' U5' close", "edges_touch", "wall 1 (R10') touches wall 3 (U5')"),
+  ("R10' close", "too_few_corners", "an outline needs at least 3 corners"),
+  ("10 x 12", "bad_measurement", `with its unit, such as 10', 126" or 10'6", but found "10"`),
+  ("10.5' x 12'", "bad_measurement", `but found "10.5'"`),
+  (`10'12" x 12'`, "bad_measurement", `0 to 11 inches after the feet, but found "10'12""`),
+  ("0' x 12'", "bad_measurement", `more than zero, but found "0'"`),
+  ("9000' x 1'", "bad_measurement", `within 100,000 inches of the start, but found "9000'"`),
+  ("R10'+L2' U5' close", "bad_measurement", `but found "R10'+L2'"`),
+  ("R10' U5' close L2'", "bad_measurement", `nothing after close, but found "L2'"`),
+  ("R10' U5'\0 close", "bad_measurement", "expected a length"),
+]
+
 pub fn post_quote(
   estimator: TestClient,
   customer: Str,

@@ -4,6 +4,7 @@ import ./amounts { feet_and_inches }
 import ./area { Corner }
 import ./measurement { BadMeasurement }
 import ./outline { Flaw, NumberedEdge, Outline }
+import ./pricing { Room }
 import ./walk { Walk }
 
 pub type Plan = corners(List<Corner>) | measured(Measured)
@@ -31,6 +32,14 @@ pub fn Plan.corner_list(self) -> [Corner] {
 
 pub fn Plan.measured_text(self) -> Text? {
   if self is :measured(room) { room.text } else { none }
+}
+
+pub spec fn Plan.draws_a_room(self) -> Bool { outline.draws_a_room(@corner_list()) }
+
+pub spec fn Plan.crosses_itself(self) -> Bool { outline.crosses_itself(@corner_list()) }
+
+pub spec fn Plan.draws(self, room: Room) -> Bool {
+  room.outline.is_drawn_by(@corner_list()) and room.measured == @measured_text()
 }
 
 pub fn Plan.outline(self) -> Outline { Outline(outline.without_closing_corner(@corner_list())) }

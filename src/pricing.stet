@@ -33,12 +33,20 @@ pub proof fn less_floor_never_costs_more(
   claim price(small, rate) <= price(large, rate)
 }
 
-pub data Room { name: Text, outline: Outline, service: Text, cents_per_sq_ft: CentsPerSqFt }
+// `measured` is the size or the walk that was typed, unless the room was given by its corners.
+pub data Room {
+  name: Text,
+  outline: Outline,
+  measured: Text?,
+  service: Text,
+  cents_per_sq_ft: CentsPerSqFt,
+}
 
 // A room as it's saved and printed. It has its own copy of the rate, which may change later.
 pub data Line {
   name: Text,
   corners: List<Corner>,
+  measured: Text?,
   half_sq_inches: HalfSqInches,
   service: Text,
   cents_per_sq_ft: CentsPerSqFt,
@@ -48,6 +56,7 @@ pub data Line {
 pub spec fn Line.is_for(self, room: Room) -> Bool {
   @name == room.name
     and @corners == room.outline.corners
+    and @measured == room.measured
     and outline.is_room(@corners)
     and @half_sq_inches == area.shoelace(@corners).abs()
     and @service == room.service
@@ -81,6 +90,7 @@ fn line_for(room: Room) -> Line {
   Line {
     name: room.name,
     corners: room.outline.corners,
+    measured: room.measured,
     half_sq_inches: floor,
     service: room.service,
     cents_per_sq_ft: room.cents_per_sq_ft,

@@ -7,7 +7,13 @@ expect price(80_000_000_000, 100_000) == 27_777_777_777_778
 
 fn rectangle(width: Inches, length: Inches, cents_per_sq_ft: CentsPerSqFt) -> Room {
   corners = corners_at([(0, 0), (width, 0), (width, length), (0, length)])
-  Room { name: "Room", outline: Outline(corners), service: "Steam", cents_per_sq_ft }
+  Room {
+    name: "Room",
+    outline: Outline(corners),
+    measured: none,
+    service: "Steam",
+    cents_per_sq_ft,
+  }
 }
 
 test "the total adds up the rounded lines, and isn't rounded by itself" {

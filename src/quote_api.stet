@@ -10,6 +10,7 @@ import ./access { Quotes, Rate }
 import ./area { Corner }
 import ./label { Label }
 import ./outline { Flaw, Outline }
+import ./plan { Plan }
 import ./pricing { Line, Room, max_rooms }
 import ./quotes { Job, Quote }
 import ./rates
@@ -25,17 +26,27 @@ pub fn add_routes(edit router: http.Router<Text>) {
   router.query("GET /api/quotes/:id", show_quote)
 }
 
-data NewRoom is Json { name: Label, rate_id: Int, corners: List<Corner> }
+data NewRoom is Json { name: Label, rate_id: Int, corners: List<Corner>?, measured: Text? }
+  where (corners is none) != (measured is none), "must have either corners or measured"
+
 type NewRooms = List<NewRoom> where 1 <= it.size <= max_rooms, "must have 1 to 200 rooms"
 data NewQuote is Json { customer: Label, address: Label?, rooms: NewRooms }
 
-spec fn NewRoom.is_valid(self, price_list: [Rate]) -> Bool {
-  outline.draws_a_room(@corners) and access.has_rate(price_list, @rate_id)
+fn NewRoom.plan(self) -> Plan {
+  if @corners is some(sent) { return :corners(sent) }
+  plan.of_measurement(@measured else panic("a room has one or the other"))
 }
+
+spec fn NewRoom.is_valid(self, price_list: [Rate]) -> Bool {
+  @plan() returns sent and sent.draws_a_room() and access.has_rate(price_list, @rate_id)
+}
+
+spec fn NewRoom.crosses_itself(self) -> Bool { @plan() returns sent and sent.crosses_itself() }
 
 spec fn NewRoom.asks_for(self, room: Room, price_list: [Rate]) -> Bool {
   room.name == @name
-    and room.outline.is_drawn_by(@corners)
+    and @plan() returns sent
+    and sent.draws(room)
     and access.is_at_rate(room, price_list, @rate_id)
 }
 
@@ -53,9 +64,7 @@ fn add_quote(user: MaybeStaff<Text>, edit tx: Tx, new: NewQuote) -> Noted<NoNote
   }
 
   // One crossed outline is enough for nothing to be saved, and a job with no fault isn't refused.
-  claim if any sent in new.rooms { outline.crosses_itself(sent.corners) } {
-    fails and quotes.issue never called
-  }
+  claim if any sent in new.rooms { sent.crosses_itself() } { fails and quotes.issue never called }
 
   claim rates.all called
   claim after rates.all(_) returned listed {
@@ -87,12 +96,18 @@ fn checked_room(number: Int, new: NewRoom, price_list: [Rate]) -> Room {
   claim if succeeds { new.asks_for(result, price_list) }
 
   // An outline's crossing is found, whatever else is wrong with the room.
-  claim if new.corners.size <= area.max_corners and outline.crosses_itself(new.corners) {
+  claim if new.plan() returns sent
+      and sent.corner_list().size <= area.max_corners
+      and sent.crosses_itself() {
     Outline.new failed Flaw.edges_cross(_)
   }
 
-  checked = Outline(outline.without_closing_corner(new.corners)) catch flaw {
-    fail refusal(error.new(422, code: "{flaw.code()}"), number, new, "{flaw}")
+  given = new.plan() catch fault {
+    fail refusal(error.new(422, code: "{fault.code()}"), number, new, "{fault}")
+  }
+
+  checked = given.outline() catch flaw {
+    fail refusal(error.new(422, code: "{flaw.code()}"), number, new, given.explain(flaw))
   }
 
   rate = price_list.first_where(rate => rate.id.value == new.rate_id) else fail refusal(
@@ -101,7 +116,7 @@ fn checked_room(number: Int, new: NewRoom, price_list: [Rate]) -> Room {
     new,
     "its rate isn't on the price list",
   )
-  rate.applied_to(new.name, checked)
+  rate.applied_to(new.name, checked, given.measured_text())
 }
 
 fn refusal(take e: error.Error, number: Int, room: NewRoom, why: Text) -> error.Error {
@@ -130,6 +145,7 @@ data QuoteReply is Json {
 data RoomReply is Json {
   name: Text,
   corners: List<Corner>,
+  measured: Text?,
   area_sq_in: area.SqInches,
   service: Text,
   cents_per_sq_ft: Int,
@@ -146,6 +162,7 @@ spec fn QuoteReply.shows(self, quote: Quote) -> Bool {
 spec fn RoomReply.shows(self, line: Line) -> Bool {
   @name == line.name
     and @corners == line.corners
+    and @measured == line.measured
     and @area_sq_in.units == 5 * line.half_sq_inches
     and @service == line.service
     and @cents_per_sq_ft == line.cents_per_sq_ft
@@ -172,6 +189,7 @@ fn room_reply(line: Line) -> RoomReply {
   RoomReply {
     name: line.name,
     corners: line.corners,
+    measured: line.measured,
     area_sq_in: area.in_sq_inches(line.half_sq_inches),
     service: line.service,
     cents_per_sq_ft: line.cents_per_sq_ft,

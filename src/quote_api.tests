@@ -1,8 +1,11 @@
+import json
 import server/scenarios { anonymous, wait }
 import server/test_db
 import ./main {
-  bedroom, bow_tie, hired, l_shape, logged_in, new_rate, post_quote, room_json, with_server,
+  bedroom, bow_tie, hired, l_shape, logged_in, measured_json, measured_rooms, new_rate, post_quote,
+  rejected_measurements, room_json, with_server,
 }
+import ./typed_corners
 
 with scenarios
 
@@ -92,5 +95,72 @@ test "a quote is dated by the firm's own clock" {
     expect post_quote(ann, "Smith", rooms).text_at("date") == "2027-03-01"
     wait(1h)
     expect post_quote(ann, "Smith", rooms).text_at("date") == "2027-03-02"
+  })
+}
+
+test "a measured room is priced and printed as its corners are, and its text is kept" {
+  with_server(() => {
+    (ann, steam) = (hired("ann"), new_rate("Steam", 35))
+    for (text, corners, sq_inches, cents) in measured_rooms {
+      points = typed_corners.parse(corners).map(corner => (Int(corner.x), Int(corner.y)))
+      made = post_quote(ann, "Smith", [
+        measured_json("Den", steam, " {text}\n"),
+        room_json("Den", steam, points),
+      ])
+
+      expect made.status() == 201 and made.json_at("rooms.0.area_sq_in") == "{sq_inches}.0"
+      expect made.int_at("rooms.0.price_cents") == cents
+      expect made.text_at("rooms.0.measured") == " {text}\n" and made.body.count("measured") == 1
+      expect made.json_at("rooms.0").replace("\"measured\":{json.quote(" {text}\n")},", "")
+        == made.json_at("rooms.1")
+
+      rows = ann.get("/quotes/{made.int_at("id")}").body.split_text("<tr")
+      expect rows[2].contains("<polygon") and rows[2] == rows[3]
+    }
+  })
+}
+
+test "a measured room's rejection names it, comes ahead of an unknown rate, and saves nothing" {
+  with_server(() => {
+    (ann, steam) = (hired("ann"), new_rate("Steam", 35))
+    for (text, code, words) in rejected_measurements {
+      refused = post_quote(ann, "Smith", [
+        measured_json("Hall", steam, "3' x 9'"),
+        measured_json("Den", steam + 1, text),
+      ])
+      expect refused.status() == 422 and refused.text_at("code") == code
+      expect refused.text_at("error").starts_with("Room 2 (Den): ")
+      expect refused.text_at("error").contains(words)
+    }
+
+    crossed = measured_json("Den", steam, "right 10', up 10', left 5', down 12', left 5', up 2'")
+    expect post_quote(ann, "Smith", [crossed]).text_at("error")
+      == "Room 1 (Den): wall 1 (right 10') crosses wall 4 (down 12')."
+    expect post_quote(ann, "Smith", [measured_json("Den", steam + 1, "3' x 9'")]).text_at("code")
+      == "unknown_rate"
+    expect test_db.rows("select id from quote").is_empty()
+  })
+}
+
+test "a room has corners or a measurement, and not both" {
+  with_server(() => {
+    (ann, steam) = (hired("ann"), new_rate("Steam", 35))
+    by_corners = room_json("Den", steam, bedroom)
+    for room in [
+      by_corners.replace("]}", `],"measured":"10' x 12'"}`),
+      `{"name":"Den","rate_id":1,"corners":[],"measured":"10' x 12'"}`,
+      `{"name":"Den","rate_id":1}`,
+      `{"name":"Den","rate_id":1,"measured":null}`,
+    ] {
+      expect post_quote(ann, "Smith", [room]).status() == 400
+    }
+
+    for text in ["", "0,0 120,0 120,144 0,144", "10' x 12'".pad_end(4_001)] {
+      expect post_quote(ann, "Smith", [measured_json("Den", steam, text)]).text_at("code")
+        == "bad_measurement"
+    }
+
+    expect post_quote(ann, "Smith", [by_corners.replace("]}", `],"measured":null}`)]).status()
+      == 201
   })
 }

@@ -36,6 +36,7 @@ data LineRow is Row {
   position: Int,
   name: Text,
   outline: json.AsText<SavedOutline>,
+  measured: Text?,
   half_sq_inches: HalfSqInches,
   service: Text,
   cents_per_sq_ft: CentsPerSqFt,
@@ -89,6 +90,7 @@ fn to_row(position: Int, line: Line) -> LineRow {
     position,
     name: line.name,
     outline: json.AsText(SavedOutline { corners: line.corners }),
+    measured: line.measured,
     half_sq_inches: line.half_sq_inches,
     service: line.service,
     cents_per_sq_ft: line.cents_per_sq_ft,
@@ -100,6 +102,7 @@ fn to_line(saved: LineRow) -> Line {
   Line {
     name: saved.name,
     corners: saved.outline.value.corners,
+    measured: saved.measured,
     half_sq_inches: saved.half_sq_inches,
     service: saved.service,
     cents_per_sq_ft: saved.cents_per_sq_ft,

@@ -28,6 +28,7 @@ test "the database itself refuses a write that changes a quote or upsets its tot
     made = post_quote(ann, "Smith", two_rooms())
     expect is_refused("update quote set customer = 'Jones'")
     expect is_refused("update quote_line set name = 'Attic'")
+    expect is_refused("update quote_line set measured = '1ft x 1ft'")
     expect is_refused("delete from quote_line where position = 2")
     expect is_refused("""
       insert into quote_line
