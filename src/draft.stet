@@ -5,12 +5,13 @@ import ./access { Rate }
 import ./area { Corner }
 import ./edges
 import ./label { Label }
-import ./outline { EdgePair, Outline }
+import ./outline { EdgePair }
+import ./plan { Fault, Plan }
 import ./pricing { Room, max_rooms }
 import ./quotes { Job, Quote }
 import ./typed_corners
 
-// `name`, `rate` and `corners` are sent once for each room.
+// `name`, `rate` and `corners` are sent once for each room. `corners` may hold a size or a walk.
 pub data Draft is http.Form {
   customer: Text = "",
   address: Text = "",
@@ -56,61 +57,81 @@ pub fn from_quote(quote: Quote, price_list: [Rate]) -> Draft {
         Text()
       }
     }),
-    corners: lines.map(line => typed_corners.write(line.corners)),
+    corners: lines.map(line => line.measured else typed_corners.write(line.corners)),
   }
 }
 
-pub type Verdict = good(Room) | bad(Text) | tangled(Tangle)
+pub type Verdict = good(Room) | bad(Text) | tangled(Tangle) | not_closed(OpenWalk)
 
 // An outline whose edges cross or touch, which the form draws with those edges marked.
 pub data Tangle { why: Text, corners: List<Corner>, pair: EdgePair }
 
+// A walk that doesn't end where it began, which the form draws with the gap marked.
+pub data OpenWalk { why: Text, path: List<Corner> }
+
+pub fn TypedRoom.plan(self) -> Plan {
+  sent = typed_corners.parse(@corners) catch slip {
+    if typed_corners.is_meant(@corners) { fail slip }
+    return plan.of_measurement(@corners)
+  }
+
+  :corners(sent)
+}
+
 pub spec fn TypedRoom.asks_for(self, room: Room, price_list: [Rate]) -> Bool {
   room.name == unicode.trim(@name)
-    and typed_corners.parse(@corners) returns sent
-    and room.outline.is_drawn_by(sent)
+    and @plan() returns sent
+    and sent.draws(room)
     and @rate.to_int() is some(rate_id)
     and access.is_at_rate(room, price_list, rate_id)
 }
 
 pub spec fn TypedRoom.is_valid(self, price_list: [Rate]) -> Bool {
   Label.of(unicode.trim(@name)) is not none
-    and typed_corners.parse(@corners) returns sent
-    and outline.draws_a_room(sent)
+    and @plan() returns sent
+    and sent.draws_a_room()
     and @rate.to_int() is some(rate_id)
     and access.has_rate(price_list, rate_id)
 }
 
 pub spec fn TypedRoom.crosses_itself(self) -> Bool {
-  typed_corners.parse(@corners) returns sent and outline.crosses_itself(sent)
+  @plan() returns sent and sent.crosses_itself()
 }
 
 pub fn TypedRoom.judge(self, price_list: [Rate]) -> Verdict {
   claim (result is :good(_)) == @is_valid(price_list)
   claim if result is :good(room) { @asks_for(room, price_list) }
-  claim if typed_corners.parse(@corners) returns sent
-      and sent.size <= area.max_corners
-      and outline.crosses_itself(sent) {
+  claim if @plan() returns sent
+      and sent.corner_list().size <= area.max_corners
+      and sent.crosses_itself() {
     result is :tangled(tangle)
-      and tangle.corners == outline.without_closing_corner(sent)
+      and tangle.corners == outline.without_closing_corner(sent.corner_list())
       and tangle.pair.is_from(tangle.corners)
       and edges.form_an_x(tangle.pair.first.edge, tangle.pair.second.edge)
   }
 
-  typed = typed_corners.parse(@corners) catch e { return :bad("{e}") }
-  corners = outline.without_closing_corner(typed)
-  checked = Outline(corners) catch flaw {
-    if flaw is :edges_cross(pair) | :edges_touch(pair) {
-      return :tangled(Tangle { why: "{flaw}", corners: copy corners, pair })
+  given = @plan() catch e {
+    if e is Fault(:not_closed(walk)) {
+      return :not_closed(OpenWalk { why: "{e}", path: walk.path })
     }
 
-    return :bad("{flaw}")
+    return :bad("{e}")
+  }
+
+  checked = given.outline() catch flaw {
+    why = given.explain(flaw)
+    if flaw is :edges_cross(pair) | :edges_touch(pair) {
+      corners = outline.without_closing_corner(given.corner_list())
+      return :tangled(Tangle { why, corners: copy corners, pair })
+    }
+
+    return :bad(why)
   }
 
   name = as_label(@name) else return :bad("it needs a name, of up to 200 characters")
   rate = price_list.first_where(rate => @rate.to_int() == rate.id.value)
     else return :bad("it needs a service from the price list")
-  :good(rate.applied_to(name, checked, none))
+  :good(rate.applied_to(name, checked, given.measured_text()))
 }
 
 pub data NotReady { why: Text }

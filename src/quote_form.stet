@@ -73,8 +73,9 @@ fn submit(user: MaybeStaff<Text>, request: Request, form: Draft) -> Response {
 // A double click sends the form twice, and a quote can't be deleted. So the same job at the same
 // rates, from the same estimator within a minute, gets the first one's quote. Returns its id.
 fn issue_once(user: MaybeStaff<Text>, request: Request, job: Job) -> Int {
-  rooms =
-    job.rooms.map(room => (room.name, room.outline.corners, room.service, room.cents_per_sq_ft))
+  rooms = job.rooms.map(
+    room => (room.name, room.outline.corners, room.measured, room.service, room.cents_per_sq_ft)
+  )
   digest = codec.hex(sha256.sha256(json.encode((job.customer, job.address, rooms))))
   key = repeats.key(request, whose: user.caller.id, text: digest, compared: digest, lifetime: 1m)
   db.transaction(tx => {
@@ -122,8 +123,12 @@ fn form_page(
       <label class="wide">Customer <input name="customer" value="{form.customer}" maxlength="200"></label>
       <label class="wide">Address <input name="address" value="{form.address}" maxlength="200"></label>
       </div>
-      <p><small>Walk around each room either way, and list its corners as x,y in whole inches. A room of
-      10 by 12 feet is <code>0,0 120,0 120,144 0,144</code>. A room that's left blank is ignored.</small></p>
+      <p><small>Give each room in one of three ways. A room that's left blank is ignored.<br>
+      <b>Its size,</b> across and then up: <code>10'6" x 12'</code>.<br>
+      <b>A walk</b> along its walls: <code>right 12', up 10', left 12', down 10'</code>, or
+      <code>R12' U10' L12' D10'</code>. A slanted wall is two moves, as in <code>L2'+U2'</code>, and
+      <code>close</code> at the end is a straight wall back to the start.<br>
+      <b>Its corners,</b> either way round, as x,y in whole inches: <code>0,0 120,0 120,144 0,144</code>.</small></p>
       {sections}
       <button>Check, and add a room</button>
       <button name="save" value="true">Save the quote</button>
@@ -139,7 +144,7 @@ fn room_fields(number: Int, room: TypedRoom, price_list: [Rate], shown: Html) ->
     <div>
     <label>Name <input name="name" value="{room.name}" maxlength="200"></label>
     <label>Service <select name="rate"><option value="">Pick one</option>{options}</select></label>
-    <label>Corners <textarea name="corners" rows="3">{room.corners}</textarea></label>
+    <label>Size, walk or corners <textarea name="corners" rows="3">{room.corners}</textarea></label>
     </div>
     <div>{shown}</div>
     </fieldset>
@@ -159,6 +164,7 @@ fn preview(verdict: Verdict) -> Html {
     }
     :bad(why) => rejection(why)
     :tangled(tangle) => "{sketch.of_tangle(tangle.corners, tangle.pair)}{rejection(tangle.why)}"
+    :not_closed(walk) => "{sketch.of_open_walk(walk.path)}{rejection(walk.why)}"
   }
 }
 

@@ -1,8 +1,13 @@
 import html
+import json
 import tasks
-import server/scenarios { wait }
+import server/scenarios { kill, start, wait }
 import server/test_db
-import ./main { browser_of, hired, logged_in, new_rate, with_server }
+import ./main {
+  browser_of, hired, logged_in, measured_json, measured_rooms, new_rate, post_quote,
+  rejected_measurements, room_json, with_server,
+}
+import ./typed_corners
 
 with scenarios
 
@@ -109,6 +114,8 @@ test "a form that differs in any one field isn't taken for a double click" {
       ("Bedroom", "Study"),
       ("rate=1", "rate=2"),
       ("120,0+120,144+0,144", "144,0+144,120+0,120"),
+      ("0,0+120,0+120,144+0,144", "10ft+x+12ft"),
+      ("0,0+120,0+120,144+0,144", "120in+x+144in"),
       ("&save", "&name=Nook&rate=1&corners=0,0+9,0+0,9&save"),
     ] {
       _ = ann.post("/quotes", form.replace(field, changed))
@@ -118,7 +125,7 @@ test "a form that differs in any one field isn't taken for a double click" {
 }
 
 // What a browser would send from the page's job form, if nobody touched it.
-fn as_sent(page: Str) -> Text {
+fn fields_of(page: Str) -> List<(Text, Text)> {
   var fields = List<(Text, Text)>(), is_in_textarea = false
   for token in html.tokens(page) {
     match token {
@@ -137,7 +144,11 @@ fn as_sent(page: Str) -> Text {
     }
   }
 
-  fields.map(((name, value)) => "{name}={value.percent_encode()}").join("&")
+  fields
+}
+
+fn as_sent(page: Str) -> Text {
+  fields_of(page).map(((name, value)) => "{name}={value.percent_encode()}").join("&")
 }
 
 test "a job is the same after it's checked, and after it's copied" {
@@ -154,5 +165,108 @@ test "a job is the same after it's checked, and after it's copied" {
       _ = ann.post("/quotes", "{as_sent(page.body)}&save=true")
       expect ann.get("/api/quotes/{at + 2}").body == typed.replace(`"id":1`, "\"id\":{at + 2}")
     }
+  })
+}
+
+// ## Measured rooms
+
+fn den(text: Str) -> Text { "name=Den&rate=1&corners={text.percent_encode()}" }
+
+// What's in each room's box. The last is the blank room's.
+fn boxes(page: Str) -> List<Text> {
+  fields_of(page).filter(field => field.0 == "corners").map(field => field.1)
+}
+
+test "a measured room is checked, saved and copied as it was typed" {
+  with_ann(ann => {
+    for (text, corners, sq_inches, cents) in measured_rooms {
+      checked = ann.post("/quotes", "customer=Smith&{den(text)}")
+      expect checked.contains("<b>{dollars(cents)}") and boxes(checked.body) == [copy text, ""]
+
+      _ = ann.post("/quotes", "customer=Smith&{den(text)}&save=true")
+      saved = ann.get("/api{ann.path}")
+      expect saved.json_at("rooms.0.corners") == json.encode(typed_corners.parse(corners))
+      expect saved.json_at("rooms.0.area_sq_in") == "{sq_inches}.0"
+      expect saved.int_at("total_cents") == cents and saved.text_at("rooms.0.measured") == text
+      expect boxes(ann.get("/quotes/{saved.int_at("id")}/copy").body) == [copy text, ""]
+    }
+  })
+}
+
+test "a rejected measurement comes back with its reason, and no price" {
+  with_ann(ann => {
+    for (text, code, words) in rejected_measurements {
+      refused = ann.post("/quotes", "customer=Smith&{den(text)}&save=true")
+      expect refused.status() == 422 and refused.contains(words) and not refused.contains("<b>$")
+      expect refused.body.contains(`class="gap"`) == (code == "not_closed")
+      expect refused.body.contains("<polygon") == (code is "edges_cross" | "edges_touch")
+    }
+
+    expect test_db.rows("select id from quote").is_empty()
+  })
+}
+
+test "the sketch marks the two walls that are named" {
+  with_ann(ann => {
+    page = ann.post("/quotes", den("right 10', up 10', left 5', down 12', left 5', up 2'")).body
+    expect page.count("<polyline") == 2
+    expect page.contains("<polyline points='77.5,145.0 202.5,145.0'")
+    expect page.contains("<polyline points='140.0,20.0 140.0,170.0'")
+  })
+}
+
+test "a walk with more walls than a room may have is still drawn with its gap" {
+  with_ann(ann => {
+    checked = ann.post("/quotes", den("R1' ".repeat(1_000)))
+    expect checked.contains("the walls end 1000\u{2032} right") and checked.contains(`class="gap"`)
+  })
+}
+
+test "the form's help shows a size, a walk and corners, each of which can be priced" {
+  with_ann(ann => {
+    page = ann.get("/quotes/new")
+    for example in [`10'6" x 12'`, "R12' U10' L12' D10'", "0,0 120,0 120,144 0,144"] {
+      expect page.contains("<code>{example}</code>")
+      expect ann.post("/quotes", den(example)).contains("<b>$")
+    }
+  })
+}
+
+test "a job may mix all three kinds, and its copy has their texts after a restart" {
+  with_ann(ann => {
+    texts: List<Text> = [
+      `10'6" x 12'`,
+      `right 15', up 10', left 5', up 4'6", left 10', down 14'6"`,
+      "0,0 120,0 120,144 0,144",
+    ]
+    (api, open) = (logged_in("ann"), `right 12', up 10', left 11'9", down 9'`)
+    form = "customer=Smith&{texts.map(text => den(text)).join("&")}&save=true"
+    rooms: List<Text> = [
+      measured_json("Den", 1, texts[0]),
+      measured_json("Den", 1, texts[1]),
+      room_json("Den", 1, main.bedroom),
+    ]
+    expect ann.post("/quotes", "{form}&{den(open)}").status() == 422
+    expect post_quote(api, "Smith", rooms + [measured_json("Den", 1, open)]).status() == 422
+    expect test_db.rows("select id from quote").is_empty()
+
+    _ = ann.post("/quotes", form)
+    _ = post_quote(api, "Smith", rooms)
+    kill()
+    start([])
+    for id in [1, 2] {
+      saved = api.get("/api/quotes/{id}")
+      expect saved.int_at("total_cents") == 15_435 and saved.body.count("measured") == 2
+      expect [0, 1].map(at => saved.text_at("rooms.{at}.measured")) == texts[..2]
+      expect boxes(ann.get("/quotes/{id}/copy").body) == texts + [""]
+    }
+  })
+}
+
+// A browser drops a line break that comes straight after <textarea>.
+test "a text that starts with a line break keeps it in the box" {
+  with_ann(ann => {
+    _ = post_quote(logged_in("ann"), "Smith", [measured_json("Den", 1, "\nR9ft\nU9ft\nclose")])
+    expect ann.get("/quotes/1/copy").body.contains(">\n\nR9ft\nU9ft\nclose</textarea>")
   })
 }

@@ -69,14 +69,34 @@ pub fn of_tangle(corners: [Corner], pair: EdgePair) -> Html {
   picture(frame, corners, [marked(frame, pair.first.edge), marked(frame, pair.second.edge)])
 }
 
+// A walk that doesn't end where it began. The gap has a dot at each end, since a few inches may be
+// too short to see.
+pub fn of_open_walk(path: [Corner]) -> Html {
+  frame = Frame.around(path)
+  gap = Edge { from: path[path.size - 1], to: path[0] }
+  in_svg("""
+    <polyline class="walls" points="{frame.points(path)}" />
+    <g class="gap">{marked(frame, gap)}{dot(frame, gap.from)}{dot(frame, gap.to)}</g>
+    """)
+}
+
+fn dot(frame: Frame, corner: Corner) -> Html {
+  (x, y) = frame.place(corner)
+  "<circle cx='{x.to_fixed(1)}' cy='{y.to_fixed(1)}' r='3' />"
+}
+
 fn marked(frame: Frame, edge: Edge) -> Html {
   "<polyline points='{frame.points([edge.from, edge.to])}' />"
 }
 
 fn picture(frame: Frame, corners: [Corner], marks: [Html]) -> Html {
+  in_svg("<polygon points=\"{frame.points(corners)}\" />{marks}")
+}
+
+fn in_svg(shapes: Html) -> Html {
   """
     <svg class="sketch" viewBox="0 0 280 190" role="img" aria-label="Sketch of the room">
-    <polygon points="{frame.points(corners)}" />{marks}</svg>
+    {shapes}</svg>
     """
 }
 

@@ -17,6 +17,14 @@ test "a wall's length is outside the room, either way round" {
   }
 }
 
+test "an open walk is drawn to its end, and its gap isn't drawn as a wall" {
+  drawn = of_open_walk(corners_at([(0, 0), (120, 0), (120, 150)])).into_text()
+  expect drawn.contains(`class="walls" points="80.0,170.0 200.0,170.0 200.0,20.0"`)
+  expect drawn.contains(`class="gap"><polyline points='200.0,20.0 80.0,170.0'`)
+  expect drawn.contains("cx='200.0' cy='20.0'") and drawn.contains("cx='80.0' cy='170.0'")
+  expect not drawn.contains("<polygon")
+}
+
 type Step = Int where 1 <= it <= 1_000
 
 // The labels in a sketch, in order, as (x, words).

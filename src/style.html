@@ -27,6 +27,8 @@
   .sketch { display: block; width: 17rem; max-width: 40vw; }
   .sketch polygon { fill: #eaf1f7; stroke: #1c2430; stroke-width: 1.5; stroke-linejoin: round; }
   .sketch polyline { stroke: #c4281c; stroke-width: 3; }
+  .sketch .walls { fill: none; stroke: #1c2430; stroke-width: 1.5; stroke-linejoin: round; }
+  .sketch .gap { fill: #c4281c; stroke-dasharray: 4 3; }
   .sketch text { font-size: 10px; fill: #566070; }
 
   @page { margin: 15mm; }

@@ -11,9 +11,19 @@ pub NotACorner is Shown {
 }
 
 pub fn parse(text: Str) -> List<Corner> {
+  as_pairs(text).words().map(word => parse_corner(word) else fail NotACorner { word })
+}
+
+// Whether a text is meant as corners, even if it has a slip in it.
+pub fn is_meant(text: Str) -> Bool {
+  text.chars.all(c => c.is_space() or c is '0'..='9' | '+' | '-' | '.' | ',' | ';' | '(' | ')')
+    or (as_pairs(text).words().first() is some(word) and parse_corner(word) is not none)
+}
+
+// Leaves spaces only between corners.
+fn as_pairs(text: Str) -> Text {
   spaced = text.replace("),", " ").replace(")", " ").replace("(", " ").replace(";", " ")
-  pairs = spaced.split(',').map(piece => copy piece.trim()).join(",")
-  pairs.words().map(word => parse_corner(word) else fail NotACorner { word })
+  spaced.split(',').map(piece => copy piece.trim()).join(",")
 }
 
 fn parse_corner(word: Str) -> Corner? {

@@ -16,3 +16,8 @@ test "what's written reads back" (corners: List<Corner>) { expect parse(write(co
 test "any text is read or refused" (text: Text) {
   _ = parse(text) catch _ {}
 }
+
+test "corners with a slip are still meant as corners, and a measurement with one isn't" {
+  expect is_meant(each("", "12", "0 0 9 0", "(1.5, 2)", "0,0 10',12'", "(0, 0), (12o, 0)"))
+  expect not is_meant(each("10 x 12", "10*12", "10'", `1,200" x 9'`, "right 10, up 5", "close"))
+}
