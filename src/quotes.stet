@@ -15,8 +15,9 @@ import ./label { Label }
 import ./pricing { Bill, CentsPerSqFt, Line, Room, RoomCents, max_rooms }
 import ./search
 
-// For the routes that take a job, which may have 200 rooms of 200 corners.
-pub const largest_job: http.Options = http.Options { max_body: 2_000_000, cpu: 2s }
+// For the routes that take a job, which may have 200 rooms of 200 corners or 4,000 characters. A
+// form takes 9 bytes to send a character such as a phone's foot mark.
+pub const largest_job: http.Options = http.Options { max_body: 8_000_000, cpu: 2s }
 
 // What an estimator asks to have priced.
 pub data Job { customer: Label, address: Label?, rooms: List<Room> }

@@ -1,6 +1,7 @@
 #!/usr/bin/env python3
 """Runs the built server on the largest job that it allows, and with estimators quoting at once."""
 import concurrent.futures
+import html
 import http.cookiejar
 import json
 import os
@@ -78,6 +79,40 @@ def largest_job(admin):
     assert admin.api("/api/quotes", job, 422)["code"] == "too_many_corners"
 
 
+def largest_measured_job(admin):
+    name = "\N{BUCKET}" * 200
+    rate = admin.api("/api/rates", {"name": name, "cents_per_sq_ft": 144}, 201)["id"]
+
+    # A saw of 200 walls, whose 98 teeth are each 24 inches wide and 12 high. It's filled out with a
+    # space that takes three bytes, and so nine in a form.
+    space = "\N{EM SPACE}"
+    walls = ["R1′+U1′", "D1′+R1′"] * 98 + ["R2′", "D10′", "L198′", "close"]
+    walk = space.join(walls).ljust(4000, space)
+    price = 98 * 144 + 198 * 12 * 120
+
+    def send_both_ways(what, text, api_status, form_status):
+        job = {"customer": name, "rooms": [{"name": name, "rate_id": rate, "measured": text}] * 200}
+        typed = [("name", name), ("rate", rate), ("corners", text)]
+        form = urllib.parse.urlencode([("customer", name), ("save", "true")] + typed * 200)
+        kind = "application/x-www-form-urlencoded"
+        return (
+            timed(f"{what}, API", lambda: admin.api("/api/quotes", job, api_status, key=what)),
+            timed(f"{what}, form", lambda: admin.send("/quotes", form, kind, form_status)),
+        )
+
+    quote, page = send_both_ways("measured", walk, 201, 200)
+    assert printed_cents(page) == [price] * 200 + [200 * price] and quote["total_cents"] == 200 * price
+    assert all(room["measured"] == walk and len(room["corners"]) == 200 for room in quote["rooms"])
+    assert admin.api(f"/api/quotes/{quote['id']}") == quote
+    page = timed("measured, copy", lambda: admin.send(f"/quotes/{quote['id']}/copy"))
+    assert html.unescape(page).count(f">{walk}</textarea>") == 200
+
+    refusal, page = send_both_ways("open", "R1′ " * 1000, 422, 422)
+    assert refusal["code"] == "not_closed" and page.count('class="gap"') == 200
+    refusal, page = send_both_ways("long", walk + space, 422, 422)
+    assert refusal["code"] == "bad_measurement" and page.count("at most 4,000 characters") == 200
+
+
 def many_at_once(admin):
     rate = admin.api("/api/rates", {"name": "Steam", "cents_per_sq_ft": 144}, 201)["id"]
 
@@ -101,6 +136,7 @@ server = subprocess.Popen([os.environ["PROGRAM"]], env=settings, stdout=subproce
 try:
     assert "ready" in server.stdout.readline()
     largest_job(Client("admin"))
+    largest_measured_job(Client("admin"))
     many_at_once(Client("admin"))
 finally:
     server.terminate()
