@@ -70,6 +70,13 @@ pub data Tangle { why: Text, corners: List<Corner>, pair: EdgePair }
 pub data OpenWalk { why: Text, path: List<Corner> }
 
 pub fn TypedRoom.plan(self) -> Plan {
+  claim if typed_corners.parse(@corners) returns sent {
+    succeeds and result == :corners(sent)
+  } else {
+    succeeds == (not typed_corners.is_meant(@corners) and plan.of_measurement(@corners) returns _)
+      and if succeeds { result.is_measured_by(@corners) }
+  }
+
   sent = typed_corners.parse(@corners) catch slip {
     if typed_corners.is_meant(@corners) { fail slip }
     return plan.of_measurement(@corners)

@@ -1,7 +1,7 @@
 // A room as an estimator measures it, in feet and inches. That's a size, such as `10'6" x 12'`, or
 // a walk along its walls, such as `right 12', up 10', left 12', close`.
 import unicode
-import ./area { Inches, max_inches }
+import ./area { Corner, Inches, max_inches }
 import ./walk { Move, Walk, Wall }
 
 const max_chars = 4_000
@@ -37,6 +37,10 @@ table Expected.words(self) -> Text {
 }
 
 pub fn parse(text: Str) -> Walk {
+  claim if succeeds and is_walk(unicode.trim(text)) {
+    has_the_walls(result, split_walls(unicode.trim(text)))
+  }
+
   // A browser sends each line break as CR LF, which mustn't make a copied room too long.
   if text.char_count() - text.count("\r\n") > max_chars {
     fail BadMeasurement { piece: "{unicode.trim(text).first_bytes(20)}…", expected: :shorter_text }
@@ -59,7 +63,23 @@ fn cut_after_letters(text: Str) -> (Str, Str) {
 
 // ## Walks
 
+// Each piece is one wall, in order. The only other is a last `close`, which adds one if there's a
+// gap.
+spec fn has_the_walls(walk: Walk, pieces: [Str]) -> Bool {
+  closes = pieces.size > 0 and is_close(pieces[pieces.size - 1])
+  typed = if closes { pieces.size - 1 } else { pieces.size }
+  walk.walls.size >= typed
+    and (every at in 0..typed {
+      parse_wall(pieces[at]) returns wall and walk.walls[at] == wall
+    })
+    and walk.walls.size
+      == (if closes and walk.path[typed] != walk.path[0] { typed + 1 } else { typed })
+    and (not closes or walk.is_closed())
+}
+
 fn parse_walk(pieces: [Str]) -> Walk {
+  claim if succeeds { has_the_walls(result, pieces) }
+
   var walk = Walk()
   for at, piece in pieces {
     if is_close(piece) {
@@ -135,11 +155,21 @@ fn parse_size(size: Str) -> Walk {
     fail BadMeasurement { piece: size, expected: :size_or_walk }
   }
 
-  across = parse_side(sides[0])
-  up = parse_side(sides[1])
+  rectangle(parse_side(sides[0]), parse_side(sides[1]), size)
+}
+
+fn rectangle(across: Inches, up: Inches, typed: Str) -> Walk {
+  claim result.path == [
+    Corner { x: 0, y: 0 },
+    Corner { x: across, y: 0 },
+    Corner { x: across, y: up },
+    Corner { x: 0, y: up },
+    Corner { x: 0, y: 0 },
+  ]
+
   var walk = Walk()
   for move in [(across, 0), (0, up), (-across, 0), (0, -up)] {
-    walk.add(Wall { right: move.0, up: move.1, typed: size }) catch _ {
+    walk.add(Wall { right: move.0, up: move.1, typed }) catch _ {
       panic("each side is within the limit")
     }
   }

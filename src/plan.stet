@@ -5,7 +5,7 @@ import ./area { Corner }
 import ./measurement { BadMeasurement }
 import ./outline { Flaw, NumberedEdge, Outline }
 import ./pricing { Room }
-import ./walk { Walk }
+import ./walk { Walk, Wall }
 
 pub type Plan = corners(List<Corner>) | measured(Measured)
 
@@ -16,7 +16,27 @@ pub type Measured { pub readonly text: Text, pub readonly walk: Walk }
 // Why a measurement doesn't come to corners.
 pub type Fault = bad_measurement(BadMeasurement) | not_closed(Walk)
 
+spec fn comes_back(walls: [Wall]) -> Bool {
+  walls.sum(wall => wall.right) == 0 and walls.sum(wall => wall.up) == 0
+}
+
+pub spec fn Plan.is_measured_by(self, text: Str) -> Bool {
+  self is :measured(room)
+    and room.text == text
+    and measurement.parse(text) returns typed
+    and room.walk == typed
+    and comes_back(typed.walls)
+}
+
 pub fn of_measurement(text: Str) -> Plan {
+  claim if succeeds { result.is_measured_by(text) }
+
+  // It's refused just if it can't be read, or its moves don't cancel out.
+  claim succeeds == (measurement.parse(text) returns typed and comes_back(typed.walls))
+  claim if measurement.parse(text) returns typed and not comes_back(typed.walls) {
+    fails Fault.not_closed(open) and open == typed
+  }
+
   walk = measurement.parse(text) catch e { fail Fault.bad_measurement(e) }
   if not walk.is_closed() { fail Fault.not_closed(walk) }
   :measured(Measured { text, walk })
@@ -39,10 +59,19 @@ pub spec fn Plan.draws_a_room(self) -> Bool { outline.draws_a_room(@corner_list(
 pub spec fn Plan.crosses_itself(self) -> Bool { outline.crosses_itself(@corner_list()) }
 
 pub spec fn Plan.draws(self, room: Room) -> Bool {
-  room.outline.is_drawn_by(@corner_list()) and room.measured == @measured_text()
+  match self {
+    :corners(sent) => room.outline.is_drawn_by(sent) and room.measured is none
+    :measured(typed) => room.outline.is_drawn_by(typed.walk.path)
+      and typed.walk.is_outlined_by(room.outline.corners)
+      and room.measured == typed.text
+  }
 }
 
-pub fn Plan.outline(self) -> Outline { Outline(outline.without_closing_corner(@corner_list())) }
+pub fn Plan.outline(self) -> Outline {
+  claim if succeeds and self is :measured(room) { room.walk.is_outlined_by(result.corners) }
+
+  Outline(outline.without_closing_corner(@corner_list()))
+}
 
 // Whoever measured a room never saw its corners, so its walls are named as they were typed.
 pub fn Plan.explain(self, flaw: Flaw) -> Text {

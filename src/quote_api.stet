@@ -33,6 +33,12 @@ type NewRooms = List<NewRoom> where 1 <= it.size <= max_rooms, "must have 1 to 2
 data NewQuote is Json { customer: Label, address: Label?, rooms: NewRooms }
 
 fn NewRoom.plan(self) -> Plan {
+  claim if @corners is some(sent) { succeeds and result == :corners(sent) }
+  claim if @measured is some(text) {
+    succeeds == (plan.of_measurement(text) returns _)
+      and if succeeds { result.is_measured_by(text) }
+  }
+
   if @corners is some(sent) { return :corners(sent) }
   plan.of_measurement(@measured else panic("a room has one or the other"))
 }
@@ -78,6 +84,7 @@ fn add_quote(user: MaybeStaff<Text>, edit tx: Tx, new: NewQuote) -> Noted<NoNote
 
   price_list = rates.all(edit tx)
   rooms = List.filled_by(new.rooms.size, at => checked_room(at + 1, new.rooms[at], price_list))
+  prove every at, sent in new.rooms { sent.asks_for(rooms[at], price_list) }
   job = Job { customer: new.customer, address: new.address, rooms }
   Noted { note: (), reply: quotes.issue(user.caller, edit tx, job) }
 }

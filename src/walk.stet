@@ -18,12 +18,20 @@ pub spec fn Wall.joins(self, from: Corner, to: Corner) -> Bool {
 pub type Walk { pub readonly walls: List<Wall>, pub readonly path: List<Corner> }
   claim @path.size == @walls.size + 1 and @path[0] == Corner { x: 0, y: 0 }
   claim every at, wall in @walls { wall.joins(@path[at], @path[at + 1]) }
+  claim @path[@walls.size].x == @walls.sum(wall => wall.right)
+  claim @path[@walls.size].y == @walls.sum(wall => wall.up)
 
 pub fn Walk.new() -> Walk { Walk { walls: [], path: [Corner { x: 0, y: 0 }] } }
 
 pub fn Walk.end(self) -> Corner { @path[@walls.size] }
 
 pub fn Walk.is_closed(self) -> Bool { @end() == @path[0] }
+
+// An outline has one edge for each wall, in order, and each goes just where its wall does.
+pub spec fn Walk.is_outlined_by(self, corners: [Corner]) -> Bool {
+  corners.size == @walls.size
+    and every at, wall in @walls { wall.joins(corners[at], corners[(at + 1) % corners.size]) }
+}
 
 // The wall would end beyond the limit on corners.
 pub data TooFar {}
@@ -40,6 +48,11 @@ pub fn Walk.add(edit self, wall: Wall) {
 // Adds a straight wall back to the start, unless the walk is there already.
 pub fn Walk.close(edit self, typed: Str) {
   claim @is_closed()
+  claim if (old self).is_closed() {
+    self == old self
+  } else {
+    @walls.size == (old @walls).size + 1 and @walls[..@walls.size - 1] == old @walls
+  }
 
   if @is_closed() { return }
   @walls.push(Wall { right: -@end().x, up: -@end().y, typed })
