@@ -4,7 +4,9 @@ import tasks
 import server/db
 import server/scenarios { Reply, TestClient, kill, start }
 import server/test_db
-import ./main { bedroom, hired, l_shape, logged_in, new_rate, post_quote, room_json, with_server }
+import ./main {
+  bedroom, hired, l_shape, logged_in, measured_json, new_rate, post_quote, room_json, with_server,
+}
 import ./printed_quote { printed_amounts }
 
 with scenarios
@@ -78,7 +80,7 @@ test "estimators who quote while a rate changes each get a whole quote at one ra
 // and by the form, and works out what to expect with none of the program's own code.
 
 type Point = (Int, Int)
-data ModelRoom { name: Text, rate_id: Int, corners: List<Point> }
+data ModelRoom { name: Text, rate_id: Int, corners: List<Point>, is_walked: Bool }
 
 // Which side of the line from a to b the point c is on: 1, -1, or 0 if it's on the line.
 fn side_of(a: Point, b: Point, c: Point) -> Int {
@@ -94,12 +96,31 @@ fn ModelRoom.halves(self) -> Int {
   List.filled_by(@corners.size, at => @wall(at)).sum(((a, b)) => (b.0 - a.0) * (a.1 + b.1)).abs()
 }
 
+// A wall as it's typed in a walk, with its move across in feet and inches, and its other in inches.
+fn ModelRoom.typed_wall(self, at: Int) -> Text {
+  (a, b) = @wall(at)
+  var moves = List<Text>()
+  if b.0 > a.0 { moves.push("right {(b.0 - a.0) / 12}'{(b.0 - a.0) % 12}") }
+  if b.0 < a.0 { moves.push("left {(a.0 - b.0) / 12}'{(a.0 - b.0) % 12}") }
+  if b.1 > a.1 { moves.push("U{b.1 - a.1}in") }
+  if b.1 < a.1 { moves.push("D{a.1 - b.1}in") }
+  moves.join("+")
+}
+
+fn ModelRoom.walk(self) -> Text {
+  List.filled_by(@corners.size, at => @typed_wall(at)).join(" ")
+}
+
 // The words for the first two walls that cross.
 fn ModelRoom.crossing(self) -> Text? {
   for i in 0..@corners.size {
     for j in i + 1..@corners.size {
       ((a, b), (c, d)) = (@wall(i), @wall(j))
       if side_of(a, b, c) * side_of(a, b, d) < 0 and side_of(c, d, a) * side_of(c, d, b) < 0 {
+        if @is_walked {
+          return "wall {i + 1} ({@typed_wall(i)}) crosses wall {j + 1} ({@typed_wall(j)})"
+        }
+
         return "edge {i + 1} from {a} to {b} crosses edge {j + 1} from {c} to {d}"
       }
     }
@@ -109,7 +130,7 @@ fn ModelRoom.crossing(self) -> Text? {
 }
 
 // No three corners are in line, so walls may cross but never just touch. outline.tests has those.
-fn random_room(edit rng: random.Rng, name: Str) -> ModelRoom {
+fn random_room(edit rng: random.Rng, name: Str, is_walked: Bool) -> ModelRoom {
   var corners = List<Point>()
   size = 3 + rng.below(3)
   while corners.size < size {
@@ -119,18 +140,24 @@ fn random_room(edit rng: random.Rng, name: Str) -> ModelRoom {
     }
   }
 
-  ModelRoom { name, rate_id: 1 + rng.below(3), corners }
+  ModelRoom { name, rate_id: 1 + rng.below(3), corners, is_walked }
 }
 
 // Sends a job both ways, and returns the two replies. The form's repeats each first corner.
 fn send_both_ways(ann: TestClient, customer: Str, rooms: [ModelRoom]) -> (Reply, Reply) {
   typed = rooms.map(room => {
     corners = (room.corners + [room.corners[0]]).map(((x, y)) => "{x},{y}").join("+")
-    "name={room.name}&rate={room.rate_id}&corners={corners}"
+    text = if room.is_walked { room.walk().percent_encode() } else { corners }
+    "name={room.name}&rate={room.rate_id}&corners={text}"
+  })
+
+  as_json = rooms.map(room => {
+    if room.is_walked { return measured_json(room.name, room.rate_id, room.walk()) }
+    room_json(room.name, room.rate_id, room.corners)
   })
 
   (
-    post_quote(ann, customer, rooms.map(room => room_json(room.name, room.rate_id, room.corners))),
+    post_quote(ann, customer, as_json),
     ann.post(
       "/quotes",
       "customer={customer}&{typed.join("&name=&rate=1&corners=&")}&save=true",
@@ -140,6 +167,7 @@ fn send_both_ways(ann: TestClient, customer: Str, rooms: [ModelRoom]) -> (Reply,
 }
 
 test "the API and the form agree with a plain model, and no quote changes afterward" {
+  has_walks = each(false, true)
   with_server(() => {
     (ann, admin) = (hired("ann"), logged_in("admin"))
 
@@ -148,7 +176,10 @@ test "the API and the form agree with a plain model, and no quote changes afterw
     var rates = [35, 0, 99_999], rng = random.new(5), printed = List<(Text, Text)>(), rejected = 0
     for at, service in services { expect new_rate(service, rates[at]) == at + 1 }
     for job in 0..60 {
-      rooms = List.filled_by(1 + rng.below(3), at => random_room(edit rng, "Room{at}"))
+      rooms = List.filled_by(
+        1 + rng.below(3),
+        at => random_room(edit rng, "Room{at}", has_walks and at != 1),
+      )
       (by_api, by_form) = send_both_ways(ann, "Job{job}", rooms)
       if rooms.find_where(room => room.crossing() is not none) is some(first) {
         words = rooms.filter_map(room => room.crossing())
