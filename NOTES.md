@@ -45,4 +45,4 @@ None.
 - Next, a walk that doesn't end where it began is `not_closed`, with the gap in feet and inches. The form draws it with the gap marked.
 - Last, the corners have to meet the rules for any outline, with the same codes. Walls that cross or touch are named by number and as typed, and `close` is a wall too.
 - A quote keeps a measured room's text exactly as it was sent, by the form too. The API's reply gives it, a copy puts it back in the box, and the printed quote doesn't show it.
-- The form takes a box for corners if it starts with one, or has only numbers and the punctuation of corners. It takes anything else for a size or a walk.
+- The form reads a box as corners if it starts with a corner, or has only numbers and the punctuation of corners. It reads anything else as a size or a walk.
