@@ -44,6 +44,10 @@ pub fn of_measurement(text: Str) -> Plan {
 
 // A measured room's first corner is listed again at the end, as a typed one may be.
 pub fn Plan.corner_list(self) -> [Corner] {
+  // The claims about which rooms are accepted go by this list.
+  claim if self is :corners(sent) { result == sent }
+  claim if self is :measured(room) { result == room.walk.path }
+
   match self {
     :corners(sent) => sent
     :measured(room) => room.walk.path
