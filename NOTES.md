@@ -13,11 +13,13 @@ None.
 7. Each room is priced from the corners or the measurement that was sent, at the rate that was picked. A job with a rejected room saves nothing.
 8. A measured room has exactly the walls that were typed, in order. None is stretched, dropped or added, and a walk that doesn't return to its start is never priced.
 9. A measured room has the same area and price as its corners would have.
+10. The customer saves the stated percentage of the job's full price, to the nearest cent.
+11. No room costs more than its full price, or less than nothing.
 
 ## Other rules
 - An outline is also rejected if it has under 3 corners, the same corner twice in a row, or no area. The first corner may be listed again at the end.
 - An outline that touches itself or doubles back is rejected, like one that crosses. A room with an island is measured as two rooms.
-- A room's price is its exact area times the rate, rounded once to the nearest cent, with half a cent going up.
+- A room's full price is its exact area times the rate, rounded once to the nearest cent, with half a cent going up. A job's full price is the sum of its rooms'.
 - Edge 1 runs from the first corner to the second. If several pairs of edges cross, the first pair is named. Edges that meet at a corner of the outline are said to touch.
 - If several rooms are rejected, the API names the first, and the form marks them all. A fault in a room's measurement or outline is named ahead of an unknown rate.
 - A job has 1 to 200 rooms, and a room up to 200 corners, each within 100,000 inches of 0 both ways. A rate is 0 to 100,000 whole cents per square foot. A name or an address is one line of up to 200 characters. The form drops spaces at its ends, and the API keeps them.
@@ -27,7 +29,7 @@ None.
 - A quote uses the rates as they are when the request to save it is read, even if the form showed others at its last check. There's no tax and no minimum charge.
 - Square feet are printed to two places, beside the exact square inches that the price comes from. In a sketch, x runs right and y runs up.
 - A wall's length is printed to the nearest inch, with ≈ if it was rounded. A wall that's drawn too short for its length to fit has none.
-- Saving the same form again within a minute opens the first quote, and doesn't make another. A room that's measured in other words makes it a different form, even if its corners are the same.
+- Saving the same form again within a minute opens the first quote, and doesn't make another. A room that's measured in other words makes it a different form, even if its corners are the same. So does another discount, but not the same one typed another way.
 - A search ignores case in a customer's name, and spaces around the whole name. A space at the end of part of one counts, so `starts_with "jo "` doesn't find Joan. It lists the newest first, 100 to a page.
 - A search takes an amount as it's printed, such as `$1,200.00`. Without the dollar sign, a comma separates a list's values. A search that has both a dollar sign and `total_cents` is refused.
 - Two rates can't have names that differ only in case, as the database's locale defines it. They can differ by just a space.
@@ -46,3 +48,13 @@ None.
 - Last, the corners have to meet the rules for any outline, with the same codes. Walls that cross or touch are named by number and as typed, and `close` is a wall too.
 - A quote keeps a measured room's text exactly as it was sent, by the form too. The API's reply gives it, a copy puts it back in the box, and the printed quote doesn't show it.
 - The form reads a box as corners if it starts with a corner, or has only numbers and the punctuation of corners. It reads anything else as a size or a walk.
+
+### Discounts
+- A job may have a discount, which is a whole percentage from 0 to 100. Blank, null, left out or 0 is none. Anything else saves nothing: the API gives 400, and the form says what's wrong and keeps what was typed.
+- In the form it's digits, which may be followed by `%`. Spaces around either are dropped. In the API it's a JSON number, or `""` for a blank, so `"10"` gets 400.
+- The total is the job's full price less the percentage, to the nearest cent, with half a cent going up. The saving is the difference.
+- Rooms that were each rounded alone might not add up to that total (rule 4). So each room's discounted price is rounded down, and the cents that are left go one each to the rooms that lost the most, or to the earlier of two that lost the same. A room is always less than a cent from its exact price, but two like rooms can be a cent apart.
+- With a discount, every printed room has its full price in small print, as in "was $42.00", even if it saves nothing. Under the total is "Includes 10% off. You save $8.61." With none, neither is printed.
+- Checking the form shows the prices that the quote will have, with their full prices. A rejected room is left out, so mending or adding a room can move another by a cent. While the discount can't be read, no room shows a price.
+- The API's `price_cents` and `total_cents`, and the totals in lists and searches, are after the discount. A quote's reply always has `discount_percent`, `saving_cents` and each room's `full_price_cents`.
+- A copy has its quote's discount. If there's none, its box is blank.
