@@ -150,5 +150,39 @@ pub Migrations is db.Schema {
       "quote_line_keeps_what_was_measured",
       "alter table quote_line add column measured text",
     ),
+
+    // A line's price_cents is still what the customer pays, so an older build prints the right
+    // amounts. It's the full price, which is that and the saving, that comes from the area.
+    db.step(
+      "quote_line_has_a_saving",
+      """
+        alter table quote_line
+          add column saving_cents bigint not null default 0,
+          add constraint quote_line_is_never_marked_up check (saving_cents >= 0),
+          drop constraint quote_line_is_priced_right,
+          add constraint quote_line_is_priced_right check (
+            288 * (price_cents::numeric + saving_cents) - half_sq_inches::numeric * cents_per_sq_ft
+              between -143 and 144)
+        """,
+    ),
+    db.step(
+      "quote_has_a_discount",
+      """
+        alter table quote
+          add column discount_percent integer not null default 0,
+          add constraint quote_has_a_percentage check (discount_percent between 0 and 100)
+        """,
+    ),
+
+    // The total is the full price less the percentage, to the nearest cent. Half a cent goes up.
+    db_rules.always(
+      "quote_is_discounted_right",
+      "quote",
+      """
+        100 * total_cents::numeric - (100 - discount_percent)
+          * (select sum(price_cents + saving_cents) from quote_line where quote_id = quote.id)
+          between -49 and 50
+        """,
+    ),
   ]
 }

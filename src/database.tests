@@ -107,19 +107,25 @@ test "a quote can't gain a line from a later transaction with the same number" {
 
 // A new quote of one room, which is a right triangle with legs of 12 inches and `leg`. So its area
 // is 12 * leg half square inches.
-data Triangle { leg: Int = 24, half_sq_inches: Int = 288, rate: Int = 35, price: Int = 35 }
+data Triangle {
+  leg: Int = 24,
+  half_sq_inches: Int = 288,
+  rate: Int = 35,
+  price: Int = 35,
+  off: Int = 0,
+}
 
-fn saving(room: Triangle, total: Int) -> List<sql.Statement> {
+fn saving(room: Triangle, total: Int, percent: Int = 0) -> List<sql.Statement> {
   outline =
     `{"corners":[{"x":5,"y":5},{"x":5,"y":17},{"x":X,"y":5}]}`.replace("X", "{5 + room.leg}")
   [
     """
-      insert into quote (estimator_id, estimator, customer, customer_key, date, total_cents)
-      select estimator_id, estimator, customer, customer_key, date, {total} from quote where id = 1
+      insert into quote (estimator_id, estimator, customer, customer_key, date, total_cents, discount_percent)
+      select estimator_id, estimator, customer, customer_key, date, {total}, {percent} from quote where id = 1
       """,
     """
       insert into quote_line
-      select max(id), 1, 'Nook', {outline}::text::jsonb, {room.half_sq_inches}, 'Steam', {room.rate}, {room.price}
+      select max(id), 1, 'Nook', {outline}::text::jsonb, {room.half_sq_inches}, 'Steam', {room.rate}, {room.price}, null, {room.off}
       from quote
       """,
   ]
@@ -152,6 +158,29 @@ test "a new line's area has to be its outline's, and a new quote's total its lin
   })
 }
 
+test "a new quote's total has to be its full price less its discount, to the nearest cent" {
+  with_quote(() => {
+    // Off 35 cents, these leave exactly 28 cents, then 31.5, and then 4.55 and 30.45.
+    for (percent, total) in [(20, 28), (10, 32), (87, 5), (13, 30), (0, 35), (100, 0)] {
+      for price in max(total - 1, 0)..=min(total + 1, 35) {
+        statements = saving(Triangle { price, off: 35 - price }, price, percent)
+        if price == total {
+          expect complaint(statements) is none
+        } else {
+          expect breaks("quote_is_discounted_right", statements)
+        }
+      }
+    }
+
+    expect breaks("quote_line_is_priced_right", saving(Triangle { price: 28, off: 8 }, 28, 23))
+    expect breaks("never_marked_up", saving(Triangle { price: 36, off: -1 }, 36))
+    expect breaks("quote_line_price_cents_check", saving(Triangle { price: -1, off: 36 }, -1, 100))
+    expect breaks("has_a_percentage", saving(Triangle { price: 0, off: 35 }, 0, 101))
+    expect breaks("has_a_percentage", saving(Triangle {}, 35, -1))
+    expect breaks("quote_is_final", ["update quote set discount_percent = 1 where id = 1"])
+  })
+}
+
 test "a quote from before these rules is kept, and they cover it" {
   first_release = Migrations.steps[..9]
   old_rows: [Sql] = [
@@ -169,6 +198,14 @@ test "a quote from before these rules is kept, and they cover it" {
   test_db.run(main.main, first_release, settings: settings, inserts: old_rows, () => {
     expect logged_in("admin").get("/api/quotes/1").int_at("rooms.0.price_cents") == 18
     expect not logged_in("admin").get("/api/quotes/1").contains("measured")
+    for (field, value) in [
+      ("discount_percent", 0),
+      ("saving_cents", 0),
+      ("rooms.0.full_price_cents", 18),
+    ] {
+      expect logged_in("admin").get("/api/quotes/1").int_at(field) == value
+    }
+
     expect logged_in("admin").get("/quotes/1/copy").contains(">0,0 12,0 0,12</textarea>")
     expect breaks("quote_is_kept", ["delete from quote"])
     expect breaks("quote_line_comes_with_its_quote", [

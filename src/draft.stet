@@ -177,10 +177,13 @@ pub fn Draft.to_job(self, verdicts: [Verdict]) -> Job {
   if rooms.is_empty() { fail NotReady { why: "A quote needs at least one room." } }
   customer = as_label(@customer)
     else fail NotReady { why: "A quote needs a customer, of up to 200 characters." }
-  if @address.is_blank() { return Job { customer, address: none, rooms } }
+  if @address.is_blank() {
+    return Job { customer, address: none, rooms, discount_percent: 0 }
+  }
+
   address = as_label(@address)
     else fail NotReady { why: "An address is one line, of up to 200 characters." }
-  Job { customer, address, rooms }
+  Job { customer, address, rooms, discount_percent: 0 }
 }
 
 fn as_label(typed: Str) -> Label? { Label.of(unicode.trim(typed)) }

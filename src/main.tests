@@ -111,7 +111,64 @@ pub fn post_quote(
   customer: Str,
   rooms: [Text],
   address: Str = "1 Elm Street",
+  discount_json: Str? = none,
 ) -> Reply {
-  heading = "\"customer\":{json.quote(customer)},\"address\":{json.quote(address)}"
+  var heading = "\"customer\":{json.quote(customer)},\"address\":{json.quote(address)}"
+  if discount_json is some(value) { heading.add(",\"discount_percent\":{value}") }
   estimator.post("/api/quotes", "\{{heading},\"rooms\":[{rooms.join(",")}]}")
+}
+
+// A job of rooms that are given by their sizes, at rate 1, and what it costs at 35 cents.
+pub data Offer {
+  sizes: List<Text>,
+  percent: Int,
+  full_prices: List<Int>,
+  prices: List<Int>,
+  total: Int,
+  saving: Int,
+}
+
+pub const ten_off: Offer = Offer {
+  sizes: ["10' x 12'", `10'6" x 12'`],
+  percent: 10,
+  full_prices: [4200, 4410],
+  prices: [3780, 3969],
+  total: 7749,
+  saving: 861,
+}
+
+pub const offers: List<Offer> = [
+  ten_off,
+  Offer { ..ten_off, percent: 100, prices: [0, 0], total: 0, saving: 8610 },
+  Offer { ..ten_off, percent: 0, prices: [4200, 4410], total: 8610, saving: 0 },
+  Offer {
+    sizes: [`10'6" x 12'`],
+    percent: 15,
+    full_prices: [4410],
+    prices: [3749],
+    total: 3749,
+    saving: 661,
+  },
+
+  // Each of these alone would round up to $37.49.
+  Offer {
+    sizes: [`10'6" x 12'`, `10'6" x 12'`],
+    percent: 15,
+    full_prices: [4410, 4410],
+    prices: [3749, 3748],
+    total: 7497,
+    saving: 1323,
+  },
+]
+
+pub fn Offer.rooms_json(self) -> List<Text> { @sizes.map(size => measured_json("Den", 1, size)) }
+
+pub fn Offer.expect_reply(self, reply: Reply) {
+  for at, price in @prices {
+    expect reply.int_at("rooms.{at}.price_cents") == price
+    expect reply.int_at("rooms.{at}.full_price_cents") == @full_prices[at]
+  }
+
+  expect reply.int_at("total_cents") == @total and reply.int_at("saving_cents") == @saving
+  expect reply.int_at("discount_percent") == @percent
 }

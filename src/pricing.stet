@@ -2,6 +2,7 @@
 must not panic
 
 import ./area { Corner, HalfSqInches }
+import ./discount { Percent }
 import ./outline { Outline }
 
 pub const max_rooms = 200
@@ -42,7 +43,8 @@ pub data Room {
   cents_per_sq_ft: CentsPerSqFt,
 }
 
-// A room as it's saved and printed. It has its own copy of the rate, which may change later.
+// A room as it's saved and printed. It has its own copy of the rate, which may change later. Its
+// price is after the discount.
 pub data Line {
   name: Text,
   corners: List<Corner>,
@@ -51,7 +53,10 @@ pub data Line {
   service: Text,
   cents_per_sq_ft: CentsPerSqFt,
   price_cents: RoomCents,
+  saving_cents: RoomCents,
 }
+
+pub fn Line.full_price_cents(self) -> Int { @price_cents + @saving_cents }
 
 pub spec fn Line.is_for(self, room: Room) -> Bool {
   @name == room.name
@@ -61,39 +66,58 @@ pub spec fn Line.is_for(self, room: Room) -> Bool {
     and @half_sq_inches == area.shoelace(@corners).abs()
     and @service == room.service
     and @cents_per_sq_ft == room.cents_per_sq_ft
-    and is_nearest_cent(@price_cents, @half_sq_inches, @cents_per_sq_ft)
+    and is_nearest_cent(@full_price_cents(), @half_sq_inches, @cents_per_sq_ft)
 }
 
-pub type Bill { pub readonly lines: List<Line>, pub readonly total_cents: Int }
-  claim @total_cents == @lines.sum(line => line.price_cents)
+// Whether the percentage is off the lines' total, and each line has its share of that.
+pub spec fn are_discounted_by(lines: [Line], percent: Int) -> Bool {
+  full = lines.sum(line => line.full_price_cents())
+  discount.is_taken_off(percent, full, lines.sum(line => line.price_cents))
+    and every line in lines {
+      discount.is_fair_share(percent, line.full_price_cents(), line.price_cents)
+    }
+}
 
-pub fn Bill.of_lines(take lines: List<Line>) -> Bill {
+pub type Bill {
+  pub readonly lines: List<Line>,
+  pub readonly discount_percent: Percent,
+  pub readonly total_cents: Int,
+  pub readonly saving_cents: Int,
+}
+  claim @total_cents == @lines.sum(line => line.price_cents)
+  claim @saving_cents == @lines.sum(line => line.full_price_cents()) - @total_cents
+
+pub fn Bill.of_lines(take lines: List<Line>, discount_percent: Percent) -> Bill {
   require lines.size <= max_rooms
-  claim result.lines == old lines
+  claim result.lines == old lines and result.discount_percent == discount_percent
 
   total_cents = lines.sum(line => line.price_cents)
-  Bill { lines, total_cents }
+  saving_cents = lines.sum(line => line.saving_cents)
+  Bill { lines, discount_percent, total_cents, saving_cents }
 }
 
-pub fn Bill.of_rooms(rooms: [Room]) -> Bill {
+pub fn Bill.of_rooms(rooms: [Room], discount_percent: Percent) -> Bill {
   require rooms.size <= max_rooms
   claim result.lines.size == rooms.size
   claim every at, room in rooms { result.lines[at].is_for(room) }
+  claim result.discount_percent == discount_percent
+  claim are_discounted_by(result.lines, discount_percent)
 
-  Bill.of_lines(rooms.map(line_for))
+  full = rooms.map(room => price(room.outline.half_sq_inches(), room.cents_per_sq_ft))
+  prices = discount.take_off(discount_percent, full)
+  lines = List.filled_by(rooms.size, at => line_for(rooms[at], prices[at], full[at] - prices[at]))
+  Bill.of_lines(lines, discount_percent)
 }
 
-fn line_for(room: Room) -> Line {
-  claim result.is_for(room)
-
-  floor = room.outline.half_sq_inches()
+fn line_for(room: Room, price_cents: RoomCents, saving_cents: RoomCents) -> Line {
   Line {
     name: room.name,
     corners: room.outline.corners,
     measured: room.measured,
-    half_sq_inches: floor,
+    half_sq_inches: room.outline.half_sq_inches(),
     service: room.service,
     cents_per_sq_ft: room.cents_per_sq_ft,
-    price_cents: price(floor, room.cents_per_sq_ft),
+    price_cents,
+    saving_cents,
   }
 }

@@ -18,7 +18,15 @@ fn rectangle(width: Inches, length: Inches, cents_per_sq_ft: CentsPerSqFt) -> Ro
 
 test "the total adds up the rounded lines, and isn't rounded by itself" {
   closet = rectangle(18, 36, 35)  // 4.5 square feet, or 157.5 cents
-  bill = Bill.of_rooms([closet, closet, rectangle(120, 144, 50)])
+  bill = Bill.of_rooms([closet, closet, rectangle(120, 144, 50)], 0)
   expect bill.lines.map(line => line.price_cents) == [158, 158, 6000]
   expect bill.total_cents == 6316
+}
+
+test "a discount comes off the total, and the lines still add up to it" {
+  closet = rectangle(18, 36, 35)  // A quarter off its 158 cents leaves 118.5.
+  bill = Bill.of_rooms([closet, closet, rectangle(120, 144, 50)], 25)
+  expect bill.lines.map(line => line.price_cents) == [119, 118, 4500]
+  expect bill.lines.map(line => line.full_price_cents()) == [158, 158, 6000]
+  expect bill.total_cents == 4737 and bill.saving_cents == 1579
 }

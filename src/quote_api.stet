@@ -8,6 +8,7 @@ import server/row_ids { Id }
 import server/verbs { Verbs }
 import ./access { Quotes, Rate }
 import ./area { Corner }
+import ./discount { Percent }
 import ./label { Label }
 import ./outline { Flaw, Outline }
 import ./plan { Plan }
@@ -30,7 +31,16 @@ data NewRoom is Json { name: Label, rate_id: Int, corners: List<Corner>?, measur
   where (corners is none) != (measured is none), "must have either corners or measured"
 
 type NewRooms = List<NewRoom> where 1 <= it.size <= max_rooms, "must have 1 to 200 rooms"
-data NewQuote is Json { customer: Label, address: Label?, rooms: NewRooms }
+type Blank = Text where it.is_blank(), "must be a whole number from 0 to 100"
+type NewDiscount = percent(Percent) | blank(Blank)
+NewDiscount is Json { tag = :untagged }
+
+data NewQuote is Json {
+  customer: Label,
+  address: Label?,
+  rooms: NewRooms,
+  discount_percent: NewDiscount?,
+}
 
 fn NewRoom.plan(self) -> Plan {
   claim if @corners is some(sent) { succeeds and result == :corners(sent) }
@@ -59,6 +69,7 @@ spec fn NewRoom.asks_for(self, room: Room, price_list: [Rate]) -> Bool {
 spec fn NewQuote.asks_for(self, job: Job, price_list: [Rate]) -> Bool {
   job.customer == @customer
     and job.address == @address
+    and job.discount_percent == (if @discount_percent is some(:percent(sent)) { sent } else { 0 })
     and job.rooms.size == @rooms.size
     and every at, sent in @rooms { sent.asks_for(job.rooms[at], price_list) }
 }
@@ -85,7 +96,8 @@ fn add_quote(user: MaybeStaff<Text>, edit tx: Tx, new: NewQuote) -> Noted<NoNote
   price_list = rates.all(edit tx)
   rooms = List.filled_by(new.rooms.size, at => checked_room(at + 1, new.rooms[at], price_list))
   prove every at, sent in new.rooms { sent.asks_for(rooms[at], price_list) }
-  job = Job { customer: new.customer, address: new.address, rooms }
+  discount_percent: Percent = if new.discount_percent is some(:percent(sent)) { sent } else { 0 }
+  job = Job { customer: new.customer, address: new.address, rooms, discount_percent }
   Noted { note: (), reply: quotes.issue(user.caller, edit tx, job) }
 }
 
@@ -146,6 +158,8 @@ data QuoteReply is Json {
   date: Date,
   estimator: Text,
   rooms: List<RoomReply>,
+  discount_percent: Int,
+  saving_cents: Int,
   total_cents: Int,
 }
 
@@ -156,11 +170,14 @@ data RoomReply is Json {
   area_sq_in: area.SqInches,
   service: Text,
   cents_per_sq_ft: Int,
+  full_price_cents: Int,
   price_cents: Int,
 }
 
 spec fn QuoteReply.shows(self, quote: Quote) -> Bool {
   @rooms.size == quote.bill.lines.size
+    and @discount_percent == quote.bill.discount_percent
+    and @saving_cents == quote.bill.saving_cents
     and @total_cents == quote.bill.total_cents
     and every at, line in quote.bill.lines { @rooms[at].shows(line) }
 }
@@ -173,12 +190,14 @@ spec fn RoomReply.shows(self, line: Line) -> Bool {
     and @area_sq_in.units == 5 * line.half_sq_inches
     and @service == line.service
     and @cents_per_sq_ft == line.cents_per_sq_ft
+    and @full_price_cents == line.full_price_cents()
     and @price_cents == line.price_cents
 }
 
 fn reply(quote: Quote) -> QuoteReply {
   claim result.shows(quote)
   claim result.total_cents == result.rooms.sum(room => room.price_cents)
+  claim result.saving_cents == result.rooms.sum(room => room.full_price_cents) - result.total_cents
 
   heading = quote.heading
   QuoteReply {
@@ -188,6 +207,8 @@ fn reply(quote: Quote) -> QuoteReply {
     date: heading.date,
     estimator: heading.estimator,
     rooms: quote.bill.lines.map(room_reply),
+    discount_percent: quote.bill.discount_percent,
+    saving_cents: quote.bill.saving_cents,
     total_cents: quote.bill.total_cents,
   }
 }
@@ -200,6 +221,7 @@ fn room_reply(line: Line) -> RoomReply {
     area_sq_in: area.in_sq_inches(line.half_sq_inches),
     service: line.service,
     cents_per_sq_ft: line.cents_per_sq_ft,
+    full_price_cents: line.full_price_cents(),
     price_cents: line.price_cents,
   }
 }

@@ -2,8 +2,8 @@ import json
 import server/scenarios { anonymous, wait }
 import server/test_db
 import ./main {
-  bedroom, bow_tie, hired, l_shape, logged_in, measured_json, measured_rooms, new_rate, post_quote,
-  rejected_measurements, room_json, with_server,
+  bedroom, bow_tie, hired, l_shape, logged_in, measured_json, measured_rooms, new_rate, offers,
+  post_quote, rejected_measurements, room_json, ten_off, with_server,
 }
 import ./typed_corners
 
@@ -162,5 +162,54 @@ test "a room has corners or a measurement, and not both" {
 
     expect post_quote(ann, "Smith", [by_corners.replace("]}", `],"measured":null}`)]).status()
       == 201
+  })
+}
+
+// ## Discounts
+
+test "a reply has the prices after the discount, with the full prices and the saving" {
+  with_server(() => {
+    (ann, _) = (hired("ann"), new_rate("Steam", 35))
+    for offer in offers {
+      made = post_quote(ann, "Smith", offer.rooms_json(), discount_json: "{offer.percent}")
+      offer.expect_reply(made)
+      expect made.status() == 201 and ann.get("/api/quotes/{made.int_at("id")}").body == made.body
+    }
+  })
+}
+
+test "a discount that's left out, null or blank is the same as 0" {
+  with_server(() => {
+    (ann, _, rooms) = (hired("ann"), new_rate("Steam", 35), ten_off.rooms_json())
+    zero = post_quote(ann, "Smith", rooms, discount_json: "0").body
+    for at, sent in [none, some("null"), some(`""`)] {
+      expect post_quote(ann, "Smith", rooms, discount_json: sent).body
+        == zero.replace(`"id":1`, "\"id\":{at + 2}")
+    }
+  })
+}
+
+test "any other discount is refused, and nothing is saved" {
+  with_server(() => {
+    (ann, _, rooms) = (hired("ann"), new_rate("Steam", 35), ten_off.rooms_json())
+    for sent in ["101", "-5", "12.5", `"ten"`, `"10"`, `"10%"`, "true", "[10]", "9".repeat(30)] {
+      refused = post_quote(ann, "Smith", rooms, discount_json: sent)
+      expect refused.status() == 400 and refused.contains("discount_percent")
+    }
+
+    expect test_db.rows("select id from quote").is_empty()
+  })
+}
+
+test "a retry with another discount doesn't get the first one's quote" {
+  with_server(() => {
+    (ann, _) = (hired("ann").with_header("idempotency-key", "k"), new_rate("Steam", 35))
+    for _ in 0..2 {
+      ten_off.expect_reply(post_quote(ann, "Smith", ten_off.rooms_json(), discount_json: "10"))
+    }
+
+    refused = post_quote(ann, "Smith", ten_off.rooms_json(), discount_json: "20")
+    expect refused.status() == 409 and refused.text_at("code") == "key_reused"
+    expect test_db.rows("select id from quote").size == 1
   })
 }

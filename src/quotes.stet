@@ -10,6 +10,7 @@ import server/row
 import server/row_ids { Id }
 import ./access { Lines, Quotes }
 import ./area { Corner, HalfSqInches }
+import ./discount { Percent }
 import ./firm
 import ./label { Label }
 import ./pricing { Bill, CentsPerSqFt, Line, Room, RoomCents, max_rooms }
@@ -20,7 +21,7 @@ import ./search
 pub const largest_job: http.Options = http.Options { max_body: 8_000_000, cpu: 2s }
 
 // What an estimator asks to have priced.
-pub data Job { customer: Label, address: Label?, rooms: List<Room> }
+pub data Job { customer: Label, address: Label?, rooms: List<Room>, discount_percent: Percent }
   where 1 <= rooms.size <= max_rooms
 
 pub data Heading is Row {
@@ -29,6 +30,7 @@ pub data Heading is Row {
   address: Text?,
   date: Date,
   estimator: Text,
+  discount_percent: Percent,
 }
 
 pub data Quote { heading: Heading, bill: Bill }
@@ -42,6 +44,7 @@ data LineRow is Row {
   service: Text,
   cents_per_sq_ft: CentsPerSqFt,
   price_cents: RoomCents,
+  saving_cents: RoomCents,
 }
 
 data SavedOutline { corners: List<Corner> }
@@ -57,15 +60,20 @@ pub fn issue(estimator: SignedIn<Text>, edit tx: Tx, job: Job) -> Int {
     }
   }
 
-  bill = Bill.of_rooms(job.rooms)
+  // And they have the job's discount taken off.
+  claim before Tx.insert_all<Lines, sql.OneOwner, LineRow>(_, _, saved, _) {
+    pricing.are_discounted_by(saved.map(to_line), job.discount_percent)
+  }
+
+  bill = Bill.of_rooms(job.rooms, job.discount_percent)
   name = row.required(
     tx.one<Text>("select name from {members_sql.member_names()} where id = {estimator.id}")
   )
   id = row.required(tx.execute_one<Int>("""
     insert into {access.own_quotes(estimator)}
-      (customer, customer_key, address, date, estimator, total_cents)
+      (customer, customer_key, address, date, estimator, discount_percent, total_cents)
     values ({job.customer}, {search.customer_key(job.customer)}, {job.address}, {firm.today()},
-      {name}, {bill.total_cents})
+      {name}, {bill.discount_percent}, {bill.total_cents})
     returning id
     """))
 
@@ -81,7 +89,8 @@ pub fn load(user: MaybeStaff<Text>, edit tx: Tx, id: Int) -> Quote {
   rows = tx.all<LineRow>(
     "select * from {access.visible_lines(user)} where quote_id = {id} order by position"
   )
-  Quote { heading, bill: Bill.of_lines(rows.map(to_line)) }
+  bill = Bill.of_lines(rows.map(to_line), heading.discount_percent)
+  Quote { heading, bill }
 }
 
 fn to_row(position: Int, line: Line) -> LineRow {
@@ -96,6 +105,7 @@ fn to_row(position: Int, line: Line) -> LineRow {
     service: line.service,
     cents_per_sq_ft: line.cents_per_sq_ft,
     price_cents: line.price_cents,
+    saving_cents: line.saving_cents,
   }
 }
 
@@ -108,5 +118,6 @@ fn to_line(saved: LineRow) -> Line {
     service: saved.service,
     cents_per_sq_ft: saved.cents_per_sq_ft,
     price_cents: saved.price_cents,
+    saving_cents: saved.saving_cents,
   }
 }
