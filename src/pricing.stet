@@ -109,6 +109,11 @@ pub fn Bill.of_rooms(rooms: [Room], discount_percent: Percent) -> Bill {
   Bill.of_lines(lines, discount_percent)
 }
 
+// The full price that's shown beside a line's own, if the bill has a discount.
+pub fn Bill.was_cents(self, line: Line) -> Int? {
+  if @discount_percent == 0 { none } else { line.full_price_cents() }
+}
+
 fn line_for(room: Room, price_cents: RoomCents, saving_cents: RoomCents) -> Line {
   Line {
     name: room.name,

@@ -47,10 +47,15 @@ fn sheet(firm_name: Str, quote: Quote) -> Html {
     <table>
     <thead><tr><th>Sketch</th><th>Room</th><th class="number">Area</th><th class="number">Price</th></tr></thead>
     {table_body(quote.bill)}
-    </table>
+    </table>{saving(quote.bill)}
     <p><small>Each room is priced from its exact area in square inches, to the nearest cent.</small></p>
     <p class="screen-only">Print this page for the customer. To revise it, <a href="/quotes/{heading.id.value}/copy">copy it to a new quote</a>.</p>
     """
+}
+
+fn saving(bill: Bill) -> Html {
+  if bill.discount_percent == 0 { return "" }
+  "<p class='saving'>Includes {bill.discount_percent}% off. You save {dollars(bill.saving_cents)}.</p>"
 }
 
 fn table_body(bill: Bill) -> Html {
@@ -71,13 +76,14 @@ fn rows(bill: Bill) -> List<Html> {
   // A customer who adds up the price column gets the total that's printed under it.
   claim cents_in(result[bill.lines.size]) == result[..bill.lines.size].sum(row => cents_in(row))
 
-  room_rows = bill.lines.map(room_row)
+  room_rows = bill.lines.map(line => room_row(line, bill.was_cents(line)))
   prove every at, line in bill.lines { cents_in(room_rows[at]) == line.price_cents }
   prove room_rows.map(row => cents_in(row)) == bill.lines.map(line => Int(line.price_cents))
-  room_rows + [priced_row("<tr class=\"total\"><th colspan=\"3\">Total</th>", bill.total_cents)]
+  total: Html = "<tr class=\"total\"><th colspan=\"3\">Total</th>"
+  room_rows + [priced_row(total, bill.total_cents, none)]
 }
 
-fn room_row(line: Line) -> Html {
+fn room_row(line: Line, was: Int?) -> Html {
   claim has_price(result, line.price_cents) and has_area(result, line.half_sq_inches)
 
   start: Html = """
@@ -86,7 +92,7 @@ fn room_row(line: Line) -> Html {
     <td><b>{line.name}</b><br>{line.service}<br><small>{dollars(line.cents_per_sq_ft)} per sq ft</small></td>
     {area_cell(line.half_sq_inches)}
     """
-  priced_row(start, line.price_cents)
+  priced_row(start, line.price_cents, was)
 }
 
 fn area_cell(floor: HalfSqInches) -> Html {
@@ -103,11 +109,15 @@ fn area_cell(floor: HalfSqInches) -> Html {
 }
 
 // Ends a row with its cell in the price column.
-fn priced_row(start: Html, cents: Int) -> Html {
+fn priced_row(start: Html, cents: Int, was: Int?) -> Html {
   require cents >= 0
   claim result.text().starts_with(start.text()) and has_price(result, cents)
 
   amount = dollars(cents)
+  if was is some(full) {
+    return "{start}<td class=\"number\">{amount}<br><small>was {dollars(full)}</small></td></tr>"
+  }
+
   proof finds_last_cell(start.text() + `<td class="number"`, amount)
   row: Html = "{start}<td class=\"number\">{amount}</td></tr>"
   prove row.text() == start.text() + `<td class="number"` + ">" + amount + "</td></tr>"

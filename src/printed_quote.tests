@@ -1,7 +1,9 @@
 import random
 import server/scenarios
 import ./area { corners_at }
-import ./main { bedroom, hired, l_shape, new_rate, post_quote, room_json, with_server }
+import ./main {
+  Offer, bedroom, hired, l_shape, new_rate, offers, post_quote, ten_off, room_json, with_server,
+}
 
 with scenarios
 
@@ -79,5 +81,55 @@ test "what people type can't add markup to the page" {
     made = post_quote(ann, tag, [room_json(tag, new_rate(tag, 35), bedroom)], tag)
     printed = ann.get("/quotes/{made.int_at("id")}")
     expect printed.contains(tag) and not printed.body.contains("<script")
+  })
+}
+
+// ## Discounts
+
+pub fn expect_printed(offer: Offer, page: Str) {
+  expect printed_amounts(page) == offer.prices + [offer.total]
+  if offer.percent == 0 {
+    expect ["was", "Includes", "You save"].all(words => not page.contains(words))
+    return
+  }
+
+  rows = page.split_text("<tr").list()[2..]
+  for at, full in offer.full_prices {
+    expect rows[at].contains("$0.35 per sq ft")
+    expect rows[at].contains(">{dollars(offer.prices[at])}<br><small>was {dollars(full)}</small>")
+  }
+
+  expect page.count("was $") == offer.prices.size and page.count("Includes") == 1
+  expect rows[offer.prices.size].contains(
+    ">Includes {offer.percent}% off. You save {dollars(offer.saving)}.<"
+  )
+}
+
+test "a discounted quote has each room's full price, and the saving under the total" {
+  with_server(() => {
+    (ann, _) = (hired("ann"), new_rate("Steam", 35))
+    for offer in offers {
+      made = post_quote(ann, "Smith", offer.rooms_json(), discount_json: "{offer.percent}")
+      expect_printed(offer, ann.get("/quotes/{made.int_at("id")}").body)
+    }
+
+    first = ann.get("/quotes/1")
+    for words in [
+      "120.00 sq ft",
+      "18,144 sq in",
+      "was $42.00",
+      "Includes 10% off. You save $8.61.",
+    ] {
+      expect first.contains(words)
+    }
+  })
+}
+
+test "a discount that comes to nothing is still printed" {
+  with_server(() => {
+    (ann, _) = (hired("ann"), new_rate("Free", 0))
+    _ = post_quote(ann, "Smith", ten_off.rooms_json(), discount_json: "10")
+    page = ann.get("/quotes/1").body
+    expect page.count("was $0.00") == 2 and page.contains("Includes 10% off. You save $0.00.")
   })
 }

@@ -11,6 +11,7 @@
   dd { margin: 0; }
   .number { text-align: right; white-space: nowrap; font-variant-numeric: tabular-nums; }
   .total > * { font-size: 1.2rem; font-weight: bold; border-top: 2px solid; border-bottom: 0; }
+  .saving { text-align: right; margin: -.6rem .6rem 1rem; break-before: avoid; }
 
   nav { display: flex; flex-wrap: wrap; gap: 1.2rem; align-items: center; padding-bottom: .6rem; border-bottom: 1px solid #c9d0d8; }
   nav .apart { margin-left: auto; }
