@@ -22,11 +22,17 @@ fn set_up_estimator(name: Str) -> Customer {
     room_json("{name}'s den", rate_id, bedroom),
     measured_json("{name}'s hall", rate_id, "3' x 9'"),
   ]
-  for _ in 0..2 {
-    _ = post_quote(estimator, "{name}'s customer", rooms, "1 {name} Street")
+  for discount in ["10", `""`] {
+    _ = post_quote(
+      estimator,
+      "{name}'s customer",
+      rooms,
+      "1 {name} Street",
+      discount_json: discount,
+    )
   }
 
-  form = "customer={name}&address={name}&name={name}&rate={rate_id}&corners=0,0+9,0+0,9"
+  form = "customer={name}&address={name}&discount_percent=10&name={name}&rate={rate_id}&corners=0,0+9,0+0,9"
   expect estimator.post("/quotes", form, :form).status() == 200
   expect estimator.post("/quotes", "{form}&save=true", :form).status() == 303
   found = estimator.get("/api/quotes?filter=total%3E1&sort=total&limit=1")

@@ -1,9 +1,17 @@
 // Takes a percentage off a job, so that its rooms' prices still add up to its total.
 must not panic
 
+import unicode
 import ./pricing { RoomCents, max_rooms }
 
 pub type Percent = Int where 0 <= it <= 100, "must be a whole number from 0 to 100"
+
+// Reads the form's box, which may end in %. A blank is no discount.
+pub fn read(typed: Str) -> Percent? {
+  text = unicode.trim(typed)
+  if text.is_empty() { return 0 }
+  Percent.of(try unicode.trim(text.trim_suffix("%")).to_u64())
+}
 
 // Whether the total is the full price less the percentage, to the nearest cent. A half goes up.
 pub spec fn is_taken_off(percent: Int, full: Int, total: Int) -> Bool {

@@ -1,3 +1,14 @@
+expect read(each("10", "10%", " 10 % ", "010", "10\u{a0}%")) == 10
+expect read(each("", " ", "\u{a0}", "0", "0%")) == 0
+expect read(each("101", "-5", "12.5", "ten", "%", "10%%", "%10", "1 0", "+10", "-0", "1e1")) is none
+expect read(each("18446744073709551615", "18446744073709551626")) is none
+
+test "every percentage reads as itself" {
+  for percent in 0..=100 {
+    expect read("{percent}") == percent and read("{percent}%") == percent
+  }
+}
+
 expect take_off(10, [4200, 4410]) == [3780, 3969]
 expect take_off(15, [4410]) == [3749]
 expect take_off(100, [4200, 4410]) == [0, 0]

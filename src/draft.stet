@@ -3,6 +3,7 @@ import unicode
 import server/http
 import ./access { Rate }
 import ./area { Corner }
+import ./discount
 import ./edges
 import ./label { Label }
 import ./outline { EdgePair }
@@ -15,6 +16,7 @@ import ./typed_corners
 pub data Draft is http.Form {
   customer: Text = "",
   address: Text = "",
+  discount_percent: Text = "",
   name: List<Text> = [],
   rate: List<Text> = [],
   corners: List<Text> = [],
@@ -45,10 +47,11 @@ pub fn Draft.rooms(self) -> List<TypedRoom> {
 
 // Starts a draft from a saved quote. A service that has left the price list has to be picked again.
 pub fn from_quote(quote: Quote, price_list: [Rate]) -> Draft {
-  lines = quote.bill.lines
+  (lines, percent) = (quote.bill.lines, quote.bill.discount_percent)
   Draft {
     customer: quote.heading.customer,
     address: quote.heading.address else "",
+    discount_percent: if percent == 0 { "" } else { "{percent}" },
     name: lines.map(line => line.name),
     rate: lines.map(line => {
       if price_list.first_where(rate => rate.name == line.service) is some(rate) {
@@ -141,15 +144,21 @@ pub fn TypedRoom.judge(self, price_list: [Rate]) -> Verdict {
   :good(rate.applied_to(name, checked, given.measured_text()))
 }
 
+pub fn good_rooms(verdicts: [Verdict]) -> List<Room> {
+  verdicts.filter_map(verdict => if verdict is :good(room) { some(copy room) } else { none })
+}
+
 pub data NotReady { why: Text }
 
 pub spec fn Draft.has_heading(self) -> Bool {
   Label.of(unicode.trim(@customer)) is not none
     and (@address.is_blank() or Label.of(unicode.trim(@address)) is not none)
+    and discount.read(@discount_percent) is not none
 }
 
 pub spec fn Draft.heads(self, job: Job) -> Bool {
   job.customer == unicode.trim(@customer)
+    and discount.read(@discount_percent) == job.discount_percent
     and if job.address is some(address) {
       address == unicode.trim(@address)
     } else {
@@ -177,13 +186,15 @@ pub fn Draft.to_job(self, verdicts: [Verdict]) -> Job {
   if rooms.is_empty() { fail NotReady { why: "A quote needs at least one room." } }
   customer = as_label(@customer)
     else fail NotReady { why: "A quote needs a customer, of up to 200 characters." }
+  discount_percent = discount.read(@discount_percent)
+    else fail NotReady { why: "The discount needs mending." }
   if @address.is_blank() {
-    return Job { customer, address: none, rooms, discount_percent: 0 }
+    return Job { customer, address: none, rooms, discount_percent }
   }
 
   address = as_label(@address)
     else fail NotReady { why: "An address is one line, of up to 200 characters." }
-  Job { customer, address, rooms, discount_percent: 0 }
+  Job { customer, address, rooms, discount_percent }
 }
 
 fn as_label(typed: Str) -> Label? { Label.of(unicode.trim(typed)) }

@@ -10,9 +10,10 @@ import server/repeats
 import server/verbs { Verbs }
 import ./access { Rate }
 import ./amounts { dollars }
+import ./discount
 import ./draft { Draft, TypedRoom, Verdict }
 import ./layout
-import ./pricing { max_rooms }
+import ./pricing { Bill, max_rooms }
 import ./quotes { Job }
 import ./rates
 import ./sketch
@@ -76,7 +77,8 @@ fn issue_once(user: MaybeStaff<Text>, request: Request, job: Job) -> Int {
   rooms = job.rooms.map(
     room => (room.name, room.outline.corners, room.measured, room.service, room.cents_per_sq_ft)
   )
-  digest = codec.hex(sha256.sha256(json.encode((job.customer, job.address, rooms))))
+  whole_job = json.encode((job.customer, job.address, job.discount_percent, rooms))
+  digest = codec.hex(sha256.sha256(whole_job))
   key = repeats.key(request, whose: user.caller.id, text: digest, compared: digest, lifetime: 1m)
   db.transaction(tx => {
     match tx.once(key, same => quotes.issue(user.caller, edit same, job)) {
@@ -96,10 +98,13 @@ fn form_page(
   refusal: Text?,
 ) -> Response {
   rooms = form.rooms()
-  var sections = List.filled_by(
-    rooms.size,
-    at => room_fields(at + 1, rooms[at], price_list, preview(verdicts[at])),
-  )
+  percent = discount.read(form.discount_percent)
+  bill = percent.map(off => Bill.of_rooms(draft.good_rooms(verdicts), off))
+  var sections = List.filled_by(rooms.size, at => {
+    line_at = verdicts[..at].count(verdict => verdict is :good(_))
+    room_fields(at + 1, rooms[at], price_list, preview(verdicts[at], bill, line_at))
+  })
+
   if rooms.size < max_rooms {
     next = TypedRoom { rate: rooms.last()?.rate else "" }
     sections.push(room_fields(rooms.size + 1, next, price_list, ""))
@@ -107,6 +112,12 @@ fn form_page(
 
   no_rates: Text? = if price_list.is_empty() {
     "The office hasn't added any rates yet."
+  } else {
+    none
+  }
+
+  bad_discount: Text? = if percent is none {
+    "A discount is a whole number from 0 to 100, such as 10 or 10%."
   } else {
     none
   }
@@ -122,7 +133,9 @@ fn form_page(
       <div class="row">
       <label class="wide">Customer <input name="customer" value="{form.customer}" maxlength="200"></label>
       <label class="wide">Address <input name="address" value="{form.address}" maxlength="200"></label>
+      <label>Discount (% off) <input name="discount_percent" value="{form.discount_percent}" size="6"></label>
       </div>
+      {layout.alert(bad_discount)}
       <p><small>Give each room in one of three ways. A room that's left blank is ignored.<br>
       <b>Its size,</b> across and then up: <code>10'6" x 12'</code>.<br>
       <b>A walk</b> along its walls: <code>right 12', up 10', left 12', down 10'</code>, or
@@ -155,17 +168,29 @@ fn rate_option(rate: Rate, is_chosen: Bool) -> Html {
   "<option value='{rate.id.value}' selected={is_chosen}>{rate.name}, {dollars(rate.cents_per_sq_ft)} per sq ft</option>"
 }
 
-fn preview(verdict: Verdict) -> Html {
+// The bill has a line for each good room. There's none while the discount can't be read.
+fn preview(verdict: Verdict, bill: Bill?, line_at: Int) -> Html {
   match verdict {
     :good(room) => {
       floor = room.outline.half_sq_inches()
-      price = dollars(pricing.price(floor, room.cents_per_sq_ft))
-      "{sketch.of_room(room.outline.corners)}<p>{amounts.sq_feet(floor)}, <b>{price}</b></p>"
+      price: Html = if bill is some(priced) { price_tag(priced, line_at) } else { "" }
+      "{sketch.of_room(room.outline.corners)}<p>{amounts.sq_feet(floor)}{price}</p>"
     }
     :bad(why) => rejection(why)
     :tangled(tangle) => "{sketch.of_tangle(tangle.corners, tangle.pair)}{rejection(tangle.why)}"
     :not_closed(walk) => "{sketch.of_open_walk(walk.path)}{rejection(walk.why)}"
   }
+}
+
+fn price_tag(bill: Bill, at: Int) -> Html {
+  line = bill.lines[at]
+  was: Html = if bill.was_cents(line) is some(full) {
+    " <small>was {dollars(full)}</small>"
+  } else {
+    ""
+  }
+
+  ", <b>{dollars(line.price_cents)}</b>{was}"
 }
 
 fn rejection(why: Str) -> Html { layout.alert("This room can't be priced: {why}.") }

@@ -4,9 +4,10 @@ import tasks
 import server/scenarios { kill, start, wait }
 import server/test_db
 import ./main {
-  browser_of, hired, logged_in, measured_json, measured_rooms, new_rate, post_quote,
-  rejected_measurements, room_json, with_server,
+  Offer, offers, ten_off, browser_of, hired, logged_in, measured_json, measured_rooms, new_rate,
+  post_quote, rejected_measurements, room_json, with_server,
 }
+import ./printed_quote { expect_printed }
 import ./typed_corners
 
 with scenarios
@@ -112,6 +113,8 @@ test "a form that differs in any one field isn't taken for a double click" {
       ("Flat+1", "Flat+2"),
       ("Flat+1", ""),
       ("Bedroom", "Study"),
+      ("&save", "&discount_percent=10&save"),
+      ("&save", "&discount_percent=20&save"),
       ("rate=1", "rate=2"),
       ("120,0+120,144+0,144", "144,0+144,120+0,120"),
       ("0,0+120,0+120,144+0,144", "10ft+x+12ft"),
@@ -268,5 +271,102 @@ test "a text that starts with a line break keeps it in the box" {
   with_ann(ann => {
     _ = post_quote(logged_in("ann"), "Smith", [measured_json("Den", 1, "\nR9ft\nU9ft\nclose")])
     expect ann.get("/quotes/1/copy").body.contains(">\n\nR9ft\nU9ft\nclose</textarea>")
+  })
+}
+
+// ## Discounts
+
+fn form_for(offer: Offer, typed: Str) -> Text {
+  rooms = offer.sizes.map(size => den(size)).join("&")
+  "customer=Smith&discount_percent={typed.percent_encode()}&{rooms}"
+}
+
+fn discount_box(page: Str) -> Text? {
+  fields_of(page).first_where(field => field.0 == "discount_percent")?.1
+}
+
+// The price beside each room that has one, in cents.
+pub fn checked_amounts(page: Str) -> List<Int> {
+  printed_quote.printed_amounts(page.replace("<b>$", `<td class="number">$`))
+}
+
+test "a discount is checked, saved and printed, with or without its %" {
+  with_ann(ann => {
+    for offer in offers {
+      for typed in ["{offer.percent}", "{offer.percent}%"] {
+        checked = ann.post("/quotes", form_for(offer, typed)).body
+        expect checked_amounts(checked) == offer.prices and discount_box(checked) == typed
+        for full in offer.full_prices {
+          expect checked.contains("<small>was {dollars(full)}</small>") == (offer.percent > 0)
+        }
+
+        wait(2m)
+        expect_printed(offer, ann.post("/quotes", "{form_for(offer, typed)}&save=true").body)
+        offer.expect_reply(ann.get("/api{ann.path}"))
+      }
+    }
+
+    expect test_db.rows("select id from quote").size == 2 * offers.size
+  })
+}
+
+test "a blank discount is the same job as 0, and its copy's box is blank" {
+  with_ann(ann => {
+    for typed in ["", "0", " 0% "] {
+      expect ann.post("/quotes", "{form_for(ten_off, typed)}&save=true").contains("$86.10")
+      expect ann.path == "/quotes/1"
+    }
+
+    expect [ann.get("/quotes/1/copy"), ann.get("/quotes/new")].all(
+      page => discount_box(page.body) == ""
+    )
+  })
+}
+
+test "a discount that can't be read comes back as it was typed, with no prices" {
+  with_ann(ann => {
+    for typed in ["101", "-5", "12.5", "ten", `"><script>`] {
+      for (button, status) in [("", 200), ("&save=true", 422)] {
+        page = ann.post("/quotes", "{form_for(ten_off, typed)}{button}")
+        expect page.status() == status and page.contains("a whole number from 0 to 100")
+        expect discount_box(page.body) == typed and boxes(page.body) == ten_off.sizes + [""]
+        expect page.contains("120.00 sq ft") and not page.contains("<b>$")
+      }
+    }
+
+    expect test_db.rows("select id from quote").is_empty()
+  })
+}
+
+test "the rooms after a rejected one still show their own discounted prices" {
+  with_ann(ann => {
+    form = "discount_percent=10&{bow_tie}&{bedroom}&{bow_tie}&{blank}&{den(`10'6" x 12'`)}"
+    expect checked_amounts(ann.post("/quotes", form).body) == [3780, 3969]
+  })
+}
+
+test "after a restart, a discounted quote is found by its total, and copied with its discount" {
+  is_by_form = each(false, true)
+  with_ann(ann => {
+    if is_by_form {
+      _ = ann.post("/quotes", "{form_for(ten_off, "10")}&save=true")
+    } else {
+      _ = post_quote(logged_in("ann"), "Smith", ten_off.rooms_json(), discount_json: "10")
+    }
+
+    kill()
+    start([])
+    expect ann.get("/api/quotes?filter=total+%3D+77.49").int_at("items.0.total_cents") == 7749
+    expect ann.get("/api/quotes?filter=total+%3D+86.10").int_at("items.size") == 0
+    expect ann.get("/?filter=total+%3D+77.49").contains("$77.49</td>")
+    expect ann.get("/?filter=total+%3D+86.10").contains("No quotes were found.")
+
+    copied = ann.get("/quotes/1/copy").body
+    expect discount_box(copied) == "10" and checked_amounts(copied) == ten_off.prices
+    changed = as_sent(copied).replace("discount_percent=10", "discount_percent=20")
+    twenty_off = Offer { ..ten_off, percent: 20, prices: [3360, 3528], total: 6888, saving: 1722 }
+    expect_printed(twenty_off, ann.post("/quotes", "{changed}&save=true").body)
+    expect ann.path == "/quotes/2"
+    ten_off.expect_reply(ann.get("/api/quotes/1"))
   })
 }
