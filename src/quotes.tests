@@ -8,6 +8,7 @@ import ./main {
   bedroom, hired, l_shape, logged_in, measured_json, new_rate, post_quote, room_json, with_server,
 }
 import ./printed_quote { printed_amounts }
+import ./quote_form { checked_amounts }
 
 with scenarios
 
@@ -143,8 +144,25 @@ fn random_room(edit rng: random.Rng, name: Str, is_walked: Bool) -> ModelRoom {
   ModelRoom { name, rate_id: 1 + rng.below(3), corners, is_walked }
 }
 
-// Sends a job both ways, and returns the two replies. The form's repeats each first corner.
-fn send_both_ways(ann: TestClient, customer: Str, rooms: [ModelRoom]) -> (Reply, Reply) {
+// The rooms' prices after a discount, and then the total. Each room is rounded down, unless it's
+// one of those that lose the most by that, of which there are as many as the total needs.
+fn discounted(full: [Int], percent: Int) -> List<Int> {
+  total = (2 * full.sum() * (100 - percent) + 100) / 200
+  var prices = full.map(cents => cents * (100 - percent) / 100)
+  by_loss = List.filled_by(full.size, at => at).sorted_by(at => -(full[at] * (100 - percent) % 100))
+  spare = total - prices.sum()
+  for at in by_loss[..spare] { prices[at] += 1 }
+  prices + [total]
+}
+
+// Sends a job both ways, and returns the API's reply, the checked form and the saved form's reply.
+// The form repeats each first corner.
+fn send_both_ways(
+  ann: TestClient,
+  customer: Str,
+  rooms: [ModelRoom],
+  percent: Int?,
+) -> (Reply, Reply, Reply) {
   typed = rooms.map(room => {
     corners = (room.corners + [room.corners[0]]).map(((x, y)) => "{x},{y}").join("+")
     text = if room.is_walked { room.walk().percent_encode() } else { corners }
@@ -156,18 +174,19 @@ fn send_both_ways(ann: TestClient, customer: Str, rooms: [ModelRoom]) -> (Reply,
     room_json(room.name, room.rate_id, room.corners)
   })
 
-  (
-    post_quote(ann, customer, as_json),
-    ann.post(
-      "/quotes",
-      "customer={customer}&{typed.join("&name=&rate=1&corners=&")}&save=true",
-      :form,
-    ),
-  )
+  var form = "customer={customer}&{typed.join("&name=&rate=1&corners=&")}"
+  if percent is some(off) { form.add("&discount_percent={off}") }
+  by_api = if percent is some(off) {
+    post_quote(ann, customer, as_json, discount_json: "{off}")
+  } else {
+    post_quote(ann, customer, as_json)
+  }
+
+  (by_api, ann.post("/quotes", form, :form), ann.post("/quotes", "{form}&save=true", :form))
 }
 
 test "the API and the form agree with a plain model, and no quote changes afterward" {
-  has_walks = each(false, true)
+  (has_walks, has_discounts) = (each(false, true), each(false, true))
   with_server(() => {
     (ann, admin) = (hired("ann"), logged_in("admin"))
 
@@ -180,7 +199,8 @@ test "the API and the form agree with a plain model, and no quote changes afterw
         1 + rng.below(3),
         at => random_room(edit rng, "Room{at}", has_walks and at != 1),
       )
-      (by_api, by_form) = send_both_ways(ann, "Job{job}", rooms)
+      percent: Int? = if has_discounts { rng.below(101) } else { none }
+      (by_api, checked, by_form) = send_both_ways(ann, "Job{job}", rooms, percent)
       if rooms.find_where(room => room.crossing() is not none) is some(first) {
         words = rooms.filter_map(room => room.crossing())
         expect by_api.status() == 422 and by_form.status() == 422
@@ -190,10 +210,13 @@ test "the API and the form agree with a plain model, and no quote changes afterw
         expect by_form.body.count("<b>$") == rooms.size - words.size
         rejected += 1
       } else {
-        prices = rooms.map(room => (2 * room.halves() * rates[room.rate_id - 1] + 288) / 576)
+        full = rooms.map(room => (2 * room.halves() * rates[room.rate_id - 1] + 288) / 576)
+        amounts = if percent is some(off) { discounted(full, off) } else { full + [full.sum()] }
+        expect checked_amounts(checked.body) == amounts[..rooms.size]
+        expect by_api.int_at("saving_cents") == full.sum() - amounts[rooms.size]
         for path in ["/quotes/{by_api.int_at("id")}", copy by_form.header("location")] {
           page = ann.get(path).body
-          expect printed_amounts(page) == prices + [prices.sum()]
+          expect printed_amounts(page) == amounts
           expect rooms.all(room => page.contains("{room.name}</b><br>{services[room.rate_id - 1]}"))
           printed.push((path, page))
         }

@@ -75,6 +75,22 @@ def largest_job(admin):
     page = timed("form", lambda: admin.send("/quotes", form, "application/x-www-form-urlencoded"))
     assert printed_cents(page) == [price] * 200 + [200 * price]
 
+    # Each room's exact price ends in part of a cent, so the odd cents have to be shared out.
+    exact = Fraction(price * 87, 100)
+    total = int(200 * exact + Fraction(1, 2))
+    spare = total - 200 * int(exact)
+    assert 0 < spare < 200
+    amounts = [int(exact) + 1] * spare + [int(exact)] * (200 - spare) + [total]
+
+    quote = timed("13% off, API", lambda: admin.api("/api/quotes", job | {"discount_percent": 13}, 201))
+    assert [room["price_cents"] for room in quote["rooms"]] + [quote["total_cents"]] == amounts
+    assert quote["saving_cents"] == 200 * price - total
+    form += "&discount_percent=13%25"
+    page = timed("13% off, form", lambda: admin.send("/quotes", form, "application/x-www-form-urlencoded"))
+    assert printed_cents(page) == amounts and page.count("<small>was $") == 200
+    page = timed("13% off, copy", lambda: admin.send(f"/quotes/{quote['id']}/copy"))
+    assert [int(re.sub("[,.]", "", a)) for a in re.findall(r"<b>\$([0-9,.]+)<", page)] == amounts[:200]
+
     room["corners"].insert(1, {"x": -99_999, "y": 0})
     assert admin.api("/api/quotes", job, 422)["code"] == "too_many_corners"
 
