@@ -103,9 +103,20 @@ pub fn Bill.of_rooms(rooms: [Room], discount_percent: Percent) -> Bill {
   claim result.discount_percent == discount_percent
   claim are_discounted_by(result.lines, discount_percent)
 
+  // The customer saves what they're told to expect, and with no discount pays each full price.
+  spec whole = result.lines.sum(line => line.full_price_cents())
+  claim (100 * result.saving_cents - discount_percent * whole).abs() <= 50
+  claim if discount_percent == 0 {
+    every line in result.lines { line.saving_cents == 0 }
+  }
+
   full = rooms.map(room => price(room.outline.half_sq_inches(), room.cents_per_sq_ft))
   prices = discount.take_off(discount_percent, full)
   lines = List.filled_by(rooms.size, at => line_for(rooms[at], prices[at], full[at] - prices[at]))
+  prove lines.map(line => line.full_price_cents()) == full.map(cents => Int(cents))
+  prove lines.map(line => line.price_cents) == prices
+  prove lines.sum(line => line.full_price_cents()) == full.sum()
+  prove lines.sum(line => line.price_cents) == prices.sum()
   Bill.of_lines(lines, discount_percent)
 }
 

@@ -71,6 +71,14 @@ fn rows(bill: Bill) -> List<Html> {
     has_price(result[at], line.price_cents) and has_area(result[at], line.half_sq_inches)
   }
 
+  claim every at, line in bill.lines {
+    if bill.discount_percent == 0 {
+      has_no_note(result[at])
+    } else {
+      has_full_price(result[at], line.price_cents + line.saving_cents)
+    }
+  }
+
   claim has_price(result[bill.lines.size], bill.total_cents)
 
   // A customer who adds up the price column gets the total that's printed under it.
@@ -80,11 +88,17 @@ fn rows(bill: Bill) -> List<Html> {
   prove every at, line in bill.lines { cents_in(room_rows[at]) == line.price_cents }
   prove room_rows.map(row => cents_in(row)) == bill.lines.map(line => Int(line.price_cents))
   total: Html = "<tr class=\"total\"><th colspan=\"3\">Total</th>"
-  room_rows + [priced_row(total, bill.total_cents, none)]
+  total_row = priced_row(total, bill.total_cents, none)
+  prove cents_in(total_row) == bill.total_cents
+  prove room_rows.sum(row => cents_in(row)) == bill.total_cents
+  prove (room_rows + [total_row])[..bill.lines.size] == room_rows
+  room_rows + [total_row]
 }
 
 fn room_row(line: Line, was: Int?) -> Html {
+  require (was else 0) >= 0
   claim has_price(result, line.price_cents) and has_area(result, line.half_sq_inches)
+  claim if was is some(full) { has_full_price(result, full) } else { has_no_note(result) }
 
   start: Html = """
     <tr>
@@ -108,41 +122,88 @@ fn area_cell(floor: HalfSqInches) -> Html {
     """
 }
 
-// Ends a row with its cell in the price column.
+// Ends a row with its cell in the price column. `was` is the full price, to go in small print.
 fn priced_row(start: Html, cents: Int, was: Int?) -> Html {
-  require cents >= 0
+  require cents >= 0, (was else 0) >= 0
   claim result.text().starts_with(start.text()) and has_price(result, cents)
+  claim if was is some(full) { has_full_price(result, full) } else { has_no_note(result) }
 
   amount = dollars(cents)
+  spec cell = start.text() + `<td class="number"`
   if was is some(full) {
-    return "{start}<td class=\"number\">{amount}<br><small>was {dollars(full)}</small></td></tr>"
+    note = "was {dollars(full)}"
+    proof finds_price_and_note(cell, amount, note)
+    row: Html = "{start}<td class=\"number\">{amount}<br><small>{note}</small></td></tr>"
+    prove row.text() == cell + ">" + amount + "<br><small>" + note + "</small></td></tr>"
+    return row
   }
 
-  proof finds_last_cell(start.text() + `<td class="number"`, amount)
+  proof finds_price_alone(cell, amount)
   row: Html = "{start}<td class=\"number\">{amount}</td></tr>"
-  prove row.text() == start.text() + `<td class="number"` + ">" + amount + "</td></tr>"
+  prove row.text() == cell + ">" + amount + "</td></tr>"
   row
 }
 
 // ## Reading a printed row
 
 spec fn has_price(row: Html, cents: Int) -> Bool {
-  amounts.reads_as_cents(last_cell(row.text()), cents)
+  amounts.reads_as_cents(price_in(row.text()), cents)
 }
 
-spec fn cents_in(row: Html) -> Int { amounts.digits_in(last_cell(row.text())) }
+spec fn has_full_price(row: Html, cents: Int) -> Bool {
+  note = note_in(row.text())
+  note.size > 4 and note[..4] == "was " and amounts.reads_as_cents(note[4..], cents)
+}
+
+spec fn has_no_note(row: Html) -> Bool { note_in(row.text()).size == 0 }
+
+spec fn cents_in(row: Html) -> Int { amounts.digits_in(price_in(row.text())) }
 
 spec fn has_area(row: Html, floor: HalfSqInches) -> Bool {
   row.text().contains(area_cell(floor).text())
 }
 
-spec fn last_cell(row: [u8]) -> [u8] {
-  end = row.size - "</td></tr>".size
-  if end < 0 or row[end..] != "</td></tr>" { return [] }
-  row[(row[..end].find_last_where(c => c == '>') else -1) + 1..end]
+// The small print that ends a row's last cell, if there's any.
+spec fn note_in(row: [u8]) -> [u8] { words_before(row, "</small></td></tr>") }
+
+// What that cell has ahead of its small print.
+spec fn price_in(row: [u8]) -> [u8] {
+  note = note_in(row)
+  if note.size == 0 { return words_before(row, "</td></tr>") }
+  words_before(row[..row.size - note.size - "</small></td></tr>".size], "<br><small>")
 }
 
-proof fn finds_last_cell(before: [u8], words: [u8]) {
+// The words between these last tags and the one before them, or none if it ends some other way.
+spec fn words_before(html: [u8], tags: [u8]) -> [u8] {
+  end = html.size - tags.size
+  if end < 0 or html[end..] != tags { return [] }
+  html[(html[..end].find_last_where(c => c == '>') else -1) + 1..end]
+}
+
+proof fn finds_words(before: [u8], words: [u8], tags: [u8]) {
   require not words.has('>')
-  claim last_cell(before + ">" + words + "</td></tr>") == words
+  claim words_before(before + ">" + words + tags, tags) == words
+}
+
+proof fn finds_price_alone(before: [u8], price: [u8]) {
+  require not price.has('>'), price.size > 0
+
+  spec row = before + ">" + price + "</td></tr>"
+  claim price_in(row) == price and note_in(row).size == 0
+
+  finds_words(before, price, "</td></tr>")
+  prove row[row.size - 11] != '>'
+}
+
+proof fn finds_price_and_note(before: [u8], price: [u8], note: [u8]) {
+  require not price.has('>'), not note.has('>'), note.size > 0
+
+  spec start = before + ">" + price + "<br><small>"
+  spec row = start + note + "</small></td></tr>"
+  claim price_in(row) == price and note_in(row) == note
+
+  finds_words(before + ">" + price + "<br><small", note, "</small></td></tr>")
+  prove row == before + ">" + price + "<br><small" + ">" + note + "</small></td></tr>"
+  prove row[..start.size] == start
+  finds_words(before, price, "<br><small>")
 }
