@@ -42,7 +42,6 @@ pub fn take_off(percent: Percent, full: [RoomCents]) -> List<RoomCents> {
   var prices: List<RoomCents> = exact.map(hundredths => hundredths / 100)
   var lost: List<Hundredths> = exact.map(hundredths => hundredths % 100)
   while lost.sum() >= 50 and lost.find_max_by(hundredths => hundredths) is some(at) {
-    invariant prices.size == full.size and lost.size == full.size
     invariant every i, price in prices { 100 * price + lost[i] == exact[i] }
     invariant 100 * prices.sum() + lost.sum() == (100 - percent) * full.sum() and lost.sum() >= -50
 

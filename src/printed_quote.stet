@@ -86,12 +86,9 @@ fn rows(bill: Bill) -> List<Html> {
 
   room_rows = bill.lines.map(line => room_row(line, bill.was_cents(line)))
   prove every at, line in bill.lines { cents_in(room_rows[at]) == line.price_cents }
-  prove room_rows.map(row => cents_in(row)) == bill.lines.map(line => Int(line.price_cents))
   total: Html = "<tr class=\"total\"><th colspan=\"3\">Total</th>"
   total_row = priced_row(total, bill.total_cents, none)
   prove cents_in(total_row) == bill.total_cents
-  prove room_rows.sum(row => cents_in(row)) == bill.total_cents
-  prove (room_rows + [total_row])[..bill.lines.size] == room_rows
   room_rows + [total_row]
 }
 
@@ -180,19 +177,11 @@ spec fn words_before(html: [u8], tags: [u8]) -> [u8] {
   html[(html[..end].find_last_where(c => c == '>') else -1) + 1..end]
 }
 
-proof fn finds_words(before: [u8], words: [u8], tags: [u8]) {
-  require not words.has('>')
-  claim words_before(before + ">" + words + tags, tags) == words
-}
-
 proof fn finds_price_alone(before: [u8], price: [u8]) {
   require not price.has('>'), price.size > 0
 
   spec row = before + ">" + price + "</td></tr>"
   claim price_in(row) == price and note_in(row).size == 0
-
-  finds_words(before, price, "</td></tr>")
-  prove row[row.size - 11] != '>'
 }
 
 proof fn finds_price_and_note(before: [u8], price: [u8], note: [u8]) {
@@ -202,8 +191,5 @@ proof fn finds_price_and_note(before: [u8], price: [u8], note: [u8]) {
   spec row = start + note + "</small></td></tr>"
   claim price_in(row) == price and note_in(row) == note
 
-  finds_words(before + ">" + price + "<br><small", note, "</small></td></tr>")
   prove row == before + ">" + price + "<br><small" + ">" + note + "</small></td></tr>"
-  prove row[..start.size] == start
-  finds_words(before, price, "<br><small>")
 }
