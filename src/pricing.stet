@@ -110,9 +110,15 @@ pub fn Bill.of_rooms(rooms: [Room], discount_percent: Percent) -> Bill {
     every line in result.lines { line.saving_cents == 0 }
   }
 
-  full = rooms.map(room => price(room.outline.half_sq_inches(), room.cents_per_sq_ft))
+  at_full_price = rooms.map(line_for)
+  full = at_full_price.map(line => line.price_cents)
   prices = discount.take_off(discount_percent, full)
-  lines = List.filled_by(rooms.size, at => line_for(rooms[at], prices[at], full[at] - prices[at]))
+  lines = List.filled_by(rooms.size, at => Line {
+    ..at_full_price[at],
+    price_cents: prices[at],
+    saving_cents: full[at] - prices[at],
+  })
+
   prove lines.map(line => line.full_price_cents()) == full.map(cents => Int(cents))
   prove lines.map(line => line.price_cents) == prices
   prove lines.sum(line => line.full_price_cents()) == full.sum()
@@ -125,15 +131,18 @@ pub fn Bill.was_cents(self, line: Line) -> Int? {
   if @discount_percent == 0 { none } else { line.full_price_cents() }
 }
 
-fn line_for(room: Room, price_cents: RoomCents, saving_cents: RoomCents) -> Line {
+fn line_for(room: Room) -> Line {
+  claim result.is_for(room)
+
+  floor = room.outline.half_sq_inches()
   Line {
     name: room.name,
     corners: room.outline.corners,
     measured: room.measured,
-    half_sq_inches: room.outline.half_sq_inches(),
+    half_sq_inches: floor,
     service: room.service,
     cents_per_sq_ft: room.cents_per_sq_ft,
-    price_cents,
-    saving_cents,
+    price_cents: price(floor, room.cents_per_sq_ft),
+    saving_cents: 0,
   }
 }
