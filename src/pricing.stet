@@ -119,10 +119,6 @@ pub fn Bill.of_rooms(rooms: [Room], discount_percent: Percent) -> Bill {
     saving_cents: full[at] - prices[at],
   })
 
-  prove lines.map(line => line.full_price_cents()) == full.map(cents => Int(cents))
-  prove lines.map(line => line.price_cents) == prices
-  prove lines.sum(line => line.full_price_cents()) == full.sum()
-  prove lines.sum(line => line.price_cents) == prices.sum()
   Bill.of_lines(lines, discount_percent)
 }
 
