@@ -370,3 +370,55 @@ test "after a restart, a discounted quote is found by its total, and copied with
     ten_off.expect_reply(ann.get("/api/quotes/1"))
   })
 }
+
+// ## Rates that change under an open form
+
+fn set_rate(id: Int, name: Str, cents_per_sq_ft: Int) {
+  body = json.object().put("name", name).put("cents_per_sq_ft", cents_per_sq_ft).finish()
+  expect logged_in("admin").put("/api/rates/{id}", body).status() == 200
+}
+
+// What a browser would send from a new form, once Smith's job is typed into it.
+fn filled_in(page: Str, rooms: Str) -> Text {
+  as_sent(page).replace("customer=&address=", "customer=Smith&address=1+Elm").replace(blank, rooms)
+}
+
+test "Save brings the form back if a room's rate has changed since it was checked" {
+  with_ann(ann => {
+    checked = ann.post("/quotes", filled_in(ann.get("/quotes/new").body, den("10' x 12'"))).body
+    expect checked_amounts(checked) == [4200]
+    set_rate(1, "Steam", 50)
+
+    back = ann.post("/quotes", "{as_sent(checked)}&save=true")
+    expect test_db.rows("select id from quote").is_empty()
+    expect back.status() == 422 and back.contains("Steam went from $0.35 to $0.50")
+    expect checked_amounts(back.body) == [6000] and boxes(back.body) == ["10' x 12'", ""]
+    expect back.contains(`value="Smith"`) and back.contains(`value="1 Elm"`)
+
+    _ = ann.post("/quotes", "{as_sent(back.body)}&save=true")
+    expect test_db.rows("select id from quote").size == 1
+    expect ann.get("/api/quotes/1").int_at("total_cents") == 6000
+  })
+}
+
+test "a new form or a copy that was never checked is only stopped by its own rooms' rates" {
+  (is_copy, is_own_rate) = (each(false, true), each(false, true))
+  with_ann(ann => {
+    expect new_rate("Dry", 20) == 2
+    _ = post_quote(logged_in("ann"), "Smith", [measured_json("Den", 1, "10' x 12'")])
+    form = if is_copy {
+      as_sent(ann.get("/quotes/1/copy").body)
+    } else {
+      filled_in(ann.get("/quotes/new").body, den("10' x 12'"))
+    }
+
+    if is_own_rate { set_rate(1, "Steam", 30) } else { set_rate(2, "Dry", 30) }
+    page = ann.post("/quotes", "{form}&save=true")
+    if is_own_rate {
+      expect test_db.rows("select id from quote").size == 1
+      expect checked_amounts(page.body) == [3600]
+    } else {
+      expect ann.path == "/quotes/2" and printed_quote.printed_amounts(page.body) == [4200, 4200]
+    }
+  })
+}
