@@ -1,5 +1,6 @@
 import html
 import json
+import random
 import tasks
 import server/scenarios { kill, start, wait }
 import server/test_db
@@ -420,5 +421,58 @@ test "a new form or a copy that was never checked is only stopped by its own roo
     } else {
       expect ann.path == "/quotes/2" and printed_quote.printed_amounts(page.body) == [4200, 4200]
     }
+  })
+}
+
+// A service's rate as it reads in a form's lists, such as "$0.35".
+fn rate_on(page: Str, service: Str) -> Text {
+  rest = page.cut_text(">{service}, ").1 else panic("the form lists every service")
+  copy rest.cut(' ').0
+}
+
+test "however rates change, a quote has the rates that its form showed, or Save names each change" {
+  with_ann(ann => {
+    services: [Str] = ["Steam", "Dry", "Foam"]
+    expect new_rate("Dry", 35) == 2 and new_rate("Foam", 35) == 3
+    var rng = random.new(6), rates = [35, 35, 35], saved = 0, stopped = 0
+    for job in 0..20 {
+      picks = List.filled_by(1 + rng.below(3), _ => rng.below(3))
+      rooms = picks.map(pick => "name=Job{job}&rate={pick + 1}&corners=10ft+x+12ft").join("&")
+      var page = copy ann.get("/quotes/new").body
+      var form = filled_in(page, rooms)
+      loop {
+        // There are few rates to draw, so some stay the same, and some change back.
+        for _ in 0..rng.below(4) {
+          changed = rng.below(3)
+          rates[changed] = [0, 35, 100_000][rng.below(3)]
+          set_rate(changed + 1, services[changed], rates[changed])
+        }
+
+        shown = services.map(service => rate_on(page, service))
+        is_save = rng.below(3) > 0
+        reply = ann.post("/quotes", "{form}&save={is_save}")
+        if is_save and picks.all(pick => shown[pick] == dollars(rates[pick])) { break }
+
+        expect test_db.rows("select id from quote").size == saved
+        for at, service in services {
+          words = "{service} went from {shown[at]} to {dollars(rates[at])}"
+          is_named = is_save and picks.has(at) and shown[at] != dollars(rates[at])
+          expect reply.body.count(words) == if is_named { 1 } else { 0 }
+        }
+
+        expect checked_amounts(reply.body) == picks.map(pick => 120 * rates[pick])
+        if is_save { stopped += 1 }
+        page = reply.body
+        form = as_sent(page)
+      }
+
+      saved += 1
+      quote = ann.get("/api/quotes/{saved}")
+      for at, pick in picks {
+        expect dollars(quote.int_at("rooms.{at}.cents_per_sq_ft")) == rate_on(page, services[pick])
+      }
+    }
+
+    expect stopped >= 5
   })
 }
