@@ -15,6 +15,7 @@ None.
 9. A measured room has the same area and price as its corners would have.
 10. The customer saves the stated percentage of the job's full price, to the nearest cent.
 11. No room costs more than its full price, or less than nothing.
+12. The form never saves a quote at a rate that it didn't show.
 
 ## Other rules
 - An outline is also rejected if it has under 3 corners, the same corner twice in a row, or no area. The first corner may be listed again at the end.
@@ -26,7 +27,8 @@ None.
 - An account has no limit on how much it saves.
 - A quote can't be changed or deleted, even in SQL. To revise one, copy it to a new quote. Erasing a customer's details would take a migration.
 - A closet is priced as part of a room's outline, or as a room of its own. Each room has its own coordinates, so rooms aren't checked for overlap.
-- A quote uses the rates as they are when the request to save it is read, even if the form showed others at its last check. There's no tax and no minimum charge.
+- A quote uses the rates as they are when the request to save it is read. There's no tax and no minimum charge.
+- If a room's service no longer costs what the form listed, Save saves nothing. The form comes back as it was typed, with the new prices, and names each such service with its old and new rate, even if something else needs mending too. A form that doesn't say what it listed, such as one from an older build, comes back with just the new rate. Check shows the current prices, and names no change.
 - Square feet are printed to two places, beside the exact square inches that the price comes from. In a sketch, x runs right and y runs up.
 - A wall's length is printed to the nearest inch, with ≈ if it was rounded. A wall that's drawn too short for its length to fit has none.
 - Saving the same form again within a minute opens the first quote, and doesn't make another. A room that's measured in other words makes it a different form, even if its corners are the same. So does another discount, but not the same one typed another way.

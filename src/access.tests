@@ -34,7 +34,8 @@ fn set_up_estimator(name: Str) -> Customer {
 
   form = "customer={name}&address={name}&discount_percent=10&name={name}&rate={rate_id}&corners=0,0+9,0+0,9"
   expect estimator.post("/quotes", form, :form).status() == 200
-  expect estimator.post("/quotes", "{form}&save=true", :form).status() == 303
+  expect estimator.post("/quotes", "{form}&listed_rates={rate_id}:35&save=true", :form).status()
+    == 303
   found = estimator.get("/api/quotes?filter=total%3E1&sort=total&limit=1")
   _ = estimator.get("/api/quotes?filter=total%3E1&sort=total&after={found.text_at("next")}")
   Customer {

@@ -6,9 +6,10 @@ import ./area { Corner }
 import ./discount
 import ./edges
 import ./label { Label }
+import ./listed_rates
 import ./outline { EdgePair }
 import ./plan { Fault, Plan }
-import ./pricing { Room, max_rooms }
+import ./pricing { CentsPerSqFt, Room, max_rooms }
 import ./quotes { Job, Quote }
 import ./typed_corners
 
@@ -20,6 +21,7 @@ pub data Draft is http.Form {
   name: List<Text> = [],
   rate: List<Text> = [],
   corners: List<Text> = [],
+  listed_rates: Text = "",
   save: Bool = false,
 } where name.size == rate.size and name.size == corners.size and name.size <= max_rooms
 
@@ -146,6 +148,33 @@ pub fn TypedRoom.judge(self, price_list: [Rate]) -> Verdict {
 
 pub fn good_rooms(verdicts: [Verdict]) -> List<Room> {
   verdicts.filter_map(verdict => if verdict is :good(room) { some(copy room) } else { none })
+}
+
+// A service that no longer costs what the form listed. `was` is none if the form didn't list it.
+pub data RateChange { rate: Rate, was: CentsPerSqFt? }
+
+pub spec fn Draft.showed(self, room: TypedRoom, cents_per_sq_ft: Int) -> Bool {
+  room.rate.to_int() is some(rate_id)
+    and listed_rates.parse(@listed_rates).get(rate_id) == cents_per_sq_ft
+}
+
+// Whether each room's service, if it's on the price list, costs what the form listed.
+pub spec fn Draft.is_up_to_date(self, price_list: [Rate]) -> Bool {
+  every room in @rooms() {
+    every rate in price_list {
+      if room.rate.to_int() == rate.id.value { @showed(room, rate.cents_per_sq_ft) }
+    }
+  }
+}
+
+// Returns the changes to the services that its rooms use, including rooms that need mending.
+pub fn Draft.rate_changes(self, price_list: [Rate]) -> List<RateChange> {
+  claim result.is_empty() == @is_up_to_date(price_list)
+
+  (picked, listed) = (@rooms().map(room => room.rate.to_int()), listed_rates.parse(@listed_rates))
+  price_list
+    .filter(rate => picked.has(rate.id.value) and listed.get(rate.id.value) != rate.cents_per_sq_ft)
+    .map(rate => RateChange { rate, was: listed.get(rate.id.value) })
 }
 
 pub data NotReady { why: Text }

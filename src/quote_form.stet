@@ -11,8 +11,9 @@ import server/verbs { Verbs }
 import ./access { Rate }
 import ./amounts { dollars }
 import ./discount
-import ./draft { Draft, TypedRoom, Verdict }
+import ./draft { Draft, RateChange, TypedRoom, Verdict }
 import ./layout
+import ./listed_rates
 import ./pricing { Bill, max_rooms }
 import ./quotes { Job }
 import ./rates
@@ -48,12 +49,18 @@ fn submit(user: MaybeStaff<Text>, request: Request, form: Draft) -> Response {
       }
   }
 
+  // Nobody is given a quote at a rate that their form didn't show.
+  claim before quotes.issue(_, _, job) {
+    every at, typed in form.rooms() { form.showed(typed, job.rooms[at].cents_per_sq_ft) }
+  }
+
   // One crossed outline is enough for nothing to be saved, and a job with no fault isn't refused.
   claim if any typed in form.rooms() { typed.crosses_itself() } { quotes.issue never called }
   claim db.snapshot called
   claim after db.snapshot<List<Rate>>(_, _) returned listed {
     if form.save
         and form.has_heading()
+        and form.is_up_to_date(listed)
         and form.rooms().size > 0
         and every typed in form.rooms() { typed.is_valid(listed) } {
       issue_once called
@@ -64,11 +71,28 @@ fn submit(user: MaybeStaff<Text>, request: Request, form: Draft) -> Response {
   verdicts = form.rooms().map(room => room.judge(price_list))
   if not form.save { return form_page(user, form, verdicts, price_list, none) }
 
+  changes = form.rate_changes(price_list)
   job = form.to_job(verdicts) catch e {
-    return form_page(user, form, verdicts, price_list, "Nothing was saved. {e.why}")
+    return form_page(user, form, verdicts, price_list, not_saved(changes, e.why))
+  }
+
+  if not changes.is_empty() {
+    refusal = not_saved(changes, "Check the prices below, and save again.")
+    return form_page(user, form, verdicts, price_list, refusal)
   }
 
   http.redirect("/quotes/{issue_once(user, request, job)}")
+}
+
+// The form that comes back lists the new rates, so this is the only chance to name the changes.
+fn not_saved(changes: [RateChange], what_to_do: Str) -> Text {
+  "Nothing was saved. {changes.map(change => "{in_words(change)} ").join("")}{what_to_do}"
+}
+
+fn in_words(change: RateChange) -> Text {
+  (service, now) = (change.rate.name, dollars(change.rate.cents_per_sq_ft))
+  was = change.was else return "{service} is now {now} per sq ft."
+  "{service} went from {dollars(was)} to {now} per sq ft."
 }
 
 // A double click sends the form twice, and a quote can't be deleted. So the same job at the same
@@ -130,6 +154,7 @@ fn form_page(
       <h1>New quote</h1>
       {layout.alert(refusal else no_rates)}
       <form method="post" action="/quotes">
+      <input type="hidden" name="listed_rates" value="{listed_rates.write(price_list)}">
       <div class="row">
       <label class="wide">Customer <input name="customer" value="{form.customer}" maxlength="200"></label>
       <label class="wide">Address <input name="address" value="{form.address}" maxlength="200"></label>

@@ -17,6 +17,9 @@ const bedroom: Str = "name=Bedroom&rate=1&corners=0,0+120,0+120,144+0,144"
 const bow_tie: Str = "name=Den&rate=1&corners=0,0+120,144+120,0+0,144"
 const blank: Str = "name=&rate=&corners="
 
+// Save, on a form that listed the first two services at 35 cents.
+const save: Str = "save=true&listed_rates=1:35+2:35"
+
 fn with_ann(scene: fn(edit scenarios.BrowserClient)) {
   with_server(() => {
     _ = hired("ann")
@@ -33,14 +36,14 @@ test "an estimator checks their rooms, and then saves the quote" {
     expect checked.contains("120.00 sq ft, <b>$42.00") and checked.body.count("<fieldset") == 2
     expect test_db.rows("select id from quote").is_empty()
 
-    saved = ann.post("/quotes", "customer=Smith&address=&{bedroom}&{blank}&{bedroom}&save=true")
+    saved = ann.post("/quotes", "customer=Smith&address=&{bedroom}&{blank}&{bedroom}&{save}")
     expect ann.path == "/quotes/1" and saved.contains("$84.00") and not saved.contains("Address")
   })
 }
 
 test "a crossed outline comes back with its two edges named and marked, and no price" {
   with_ann(ann => {
-    refused = ann.post("/quotes", "customer=Smith&{bedroom}&{bow_tie}&save=true")
+    refused = ann.post("/quotes", "customer=Smith&{bedroom}&{bow_tie}&{save}")
     expect refused.status() == 422
     expect refused.contains(
       "edge 1 from (0, 0) to (120, 144) crosses edge 3 from (120, 0) to (0, 144)"
@@ -65,18 +68,18 @@ test "a form with something missing says what, and saves nothing" {
       ("customer=Smith&name=Den&rate=1&corners=", "at least 3 corners"),
       ("customer=Smith&name=Den&rate=1&corners=0,0+9.5,0+0,9", `"9.5,0" isn't a corner`),
     ] {
-      refused = ann.post("/quotes", "{form}&save=true")
+      refused = ann.post("/quotes", "{form}&{save}")
       expect refused.status() == 422 and refused.contains(words)
     }
 
-    expect ann.post("/quotes", "customer=Smith&name=Den&{bedroom}&save=true").status() == 400
+    expect ann.post("/quotes", "customer=Smith&name=Den&{bedroom}&{save}").status() == 400
     expect test_db.rows("select id from quote").is_empty()
   })
 }
 
 test "a copy starts from a quote's rooms, at today's rates" {
   with_ann(ann => {
-    _ = ann.post("/quotes", "customer=Smith&{bedroom}&save=true")
+    _ = ann.post("/quotes", "customer=Smith&{bedroom}&{save}")
     _ = logged_in("admin").put("/api/rates/1", `{"name":"Steam","cents_per_sq_ft":50}`)
     copied = ann.get("/quotes/1/copy")
     expect copied.contains(`value="Smith"`) and copied.contains("<b>$60.00")
@@ -88,7 +91,7 @@ test "a copy starts from a quote's rooms, at today's rates" {
 test "a double click saves one quote, but a change or a later try saves another" {
   with_server(() => {
     (ann, bob, _) = (hired("ann"), hired("bob"), new_rate("Steam", 35))
-    form = "customer=Smith&{bedroom}&save=true"
+    form = "customer=Smith&{bedroom}&{save}"
     places = tasks.map_index(3, _ => ann.post("/quotes", form, :form).header("location"))
     expect places.all(place => place == places[0])
       and test_db.rows("select id from quote").size == 1
@@ -96,9 +99,10 @@ test "a double click saves one quote, but a change or a later try saves another"
     _ = bob.post("/quotes", form, :form)
     _ = ann.post("/quotes", form.replace("144", "145"), :form)
     _ = logged_in("admin").put("/api/rates/1", `{"name":"Steam","cents_per_sq_ft":50}`)
-    _ = ann.post("/quotes", form, :form)
+    at_new_rate = form.replace("1:35", "1:50")
+    _ = ann.post("/quotes", at_new_rate, :form)
     wait(2m)
-    _ = ann.post("/quotes", form, :form)
+    _ = ann.post("/quotes", at_new_rate, :form)
     expect test_db.rows("select id from quote").size == 5
   })
 }
@@ -107,7 +111,7 @@ test "a double click saves one quote, but a change or a later try saves another"
 test "a form that differs in any one field isn't taken for a double click" {
   with_ann(ann => {
     expect new_rate("Dry", 35) == 2
-    form = "customer=Smith&address=Flat+1&{bedroom}&save=true"
+    form = "customer=Smith&address=Flat+1&{bedroom}&{save}"
     _ = ann.post("/quotes", form)
     for at, (field, changed) in [
       ("Smith", "Jones"),
@@ -155,6 +159,11 @@ fn as_sent(page: Str) -> Text {
   fields_of(page).map(((name, value)) => "{name}={value.percent_encode()}").join("&")
 }
 
+// The hidden field that says which rates a page listed, as it's sent.
+pub fn listed_in(page: Str) -> Text {
+  as_sent(page).split('&').filter(field => field.starts_with("listed_rates=")).join("&")
+}
+
 test "a job is the same after it's checked, and after it's copied" {
   with_ann(ann => {
     // The price list is in order of name, so these are listed before and after Steam.
@@ -162,7 +171,7 @@ test "a job is the same after it's checked, and after it's copied" {
     (heading, hall) = ("customer=O'Hara+%26+%22Co%22&address=Flat+%3C1%3E", "0,0+90,0+90,9+0,40")
     form =
       "{heading}&{bedroom}&name=Hall&rate=2&corners={hall}&name=Nook&rate=3&corners=0,0+9,0+0,9"
-    _ = ann.post("/quotes", "{form}&save=true")
+    _ = ann.post("/quotes", "{form}&save=true&listed_rates=1:35+2:50+3:70")
     typed = ann.get("/api/quotes/1").body
     for at, page in [ann.post("/quotes", form), ann.get("/quotes/1/copy")] {
       wait(2m)
@@ -187,7 +196,7 @@ test "a measured room is checked, saved and copied as it was typed" {
       checked = ann.post("/quotes", "customer=Smith&{den(text)}")
       expect checked.contains("<b>{dollars(cents)}") and boxes(checked.body) == [copy text, ""]
 
-      _ = ann.post("/quotes", "customer=Smith&{den(text)}&save=true")
+      _ = ann.post("/quotes", "customer=Smith&{den(text)}&{save}")
       saved = ann.get("/api{ann.path}")
       expect saved.json_at("rooms.0.corners") == json.encode(typed_corners.parse(corners))
       expect saved.json_at("rooms.0.area_sq_in") == "{sq_inches}.0"
@@ -200,7 +209,7 @@ test "a measured room is checked, saved and copied as it was typed" {
 test "a rejected measurement comes back with its reason, and no price" {
   with_ann(ann => {
     for (text, code, words) in rejected_measurements {
-      refused = ann.post("/quotes", "customer=Smith&{den(text)}&save=true")
+      refused = ann.post("/quotes", "customer=Smith&{den(text)}&{save}")
       expect refused.status() == 422 and refused.contains(words) and not refused.contains("<b>$")
       expect refused.body.contains(`class="gap"`) == (code == "not_closed")
       expect refused.body.contains("<polygon") == (code is "edges_cross" | "edges_touch")
@@ -244,7 +253,7 @@ test "a job may mix all three kinds, and its copy has their texts after a restar
       "0,0 120,0 120,144 0,144",
     ]
     (api, open) = (logged_in("ann"), `right 12', up 10', left 11'9", down 9'`)
-    form = "customer=Smith&{texts.map(text => den(text)).join("&")}&save=true"
+    form = "customer=Smith&{texts.map(text => den(text)).join("&")}&{save}"
     rooms: List<Text> = [
       measured_json("Den", 1, texts[0]),
       measured_json("Den", 1, texts[1]),
@@ -302,7 +311,7 @@ test "a discount is checked, saved and printed, with or without its %" {
         }
 
         wait(2m)
-        expect_printed(offer, ann.post("/quotes", "{form_for(offer, typed)}&save=true").body)
+        expect_printed(offer, ann.post("/quotes", "{form_for(offer, typed)}&{save}").body)
         offer.expect_reply(ann.get("/api{ann.path}"))
       }
     }
@@ -314,7 +323,7 @@ test "a discount is checked, saved and printed, with or without its %" {
 test "a blank discount is the same job as 0, and its copy's box is blank" {
   with_ann(ann => {
     for typed in ["", "0", " 0% "] {
-      expect ann.post("/quotes", "{form_for(ten_off, typed)}&save=true").contains("$86.10")
+      expect ann.post("/quotes", "{form_for(ten_off, typed)}&{save}").contains("$86.10")
       expect ann.path == "/quotes/1"
     }
 
@@ -327,7 +336,7 @@ test "a blank discount is the same job as 0, and its copy's box is blank" {
 test "a discount that can't be read comes back as it was typed, with no prices" {
   with_ann(ann => {
     for typed in ["101", "-5", "12.5", "ten", `"><script>`] {
-      for (button, status) in [("", 200), ("&save=true", 422)] {
+      for (button, status) in [("", 200), ("&{save}", 422)] {
         page = ann.post("/quotes", "{form_for(ten_off, typed)}{button}")
         expect page.status() == status and page.contains("a whole number from 0 to 100")
         expect discount_box(page.body) == typed and boxes(page.body) == ten_off.sizes + [""]
@@ -350,7 +359,7 @@ test "after a restart, a discounted quote is found by its total, and copied with
   is_by_form = each(false, true)
   with_ann(ann => {
     if is_by_form {
-      _ = ann.post("/quotes", "{form_for(ten_off, "10")}&save=true")
+      _ = ann.post("/quotes", "{form_for(ten_off, "10")}&{save}")
     } else {
       _ = post_quote(logged_in("ann"), "Smith", ten_off.rooms_json(), discount_json: "10")
     }
@@ -424,6 +433,28 @@ test "a new form or a copy that was never checked is only stopped by its own roo
   })
 }
 
+test "a changed rate is named even if its room needs mending, but not for a blank room" {
+  with_ann(ann => {
+    expect new_rate("Dry", 50) == 2
+    set_rate(1, "Steam", 50)
+    back = ann.post("/quotes", "customer=Smith&{bow_tie}&name=&rate=2&corners=&{save}")
+    expect back.contains("Steam went from $0.35 to $0.50 per sq ft. A room below needs mending.")
+    expect not back.contains("Dry went")
+  })
+}
+
+// One that was opened before forms sent their rates back doesn't say, and nor does a damaged one.
+test "a form that doesn't say what it listed comes back before it's saved" {
+  with_ann(ann => {
+    listed = each("", "&listed_rates=2:35", "&listed_rates=1:-35")
+    back = ann.post("/quotes", "customer=Smith&{bedroom}&save=true{listed}")
+    expect back.status() == 422 and back.contains("Steam is now $0.35 per sq ft.")
+    expect test_db.rows("select id from quote").is_empty()
+    expect ann.post("/quotes", "{as_sent(back.body)}&save=true").contains("$42.00")
+    expect ann.path == "/quotes/1"
+  })
+}
+
 // A service's rate as it reads in a form's lists, such as "$0.35".
 fn rate_on(page: Str, service: Str) -> Text {
   rest = page.cut_text(">{service}, ").1 else panic("the form lists every service")
@@ -474,5 +505,22 @@ test "however rates change, a quote has the rates that its form showed, or Save 
     }
 
     expect stopped >= 5
+  })
+}
+
+test "a Save that races a change of rate is at the rate that was shown, or isn't saved" {
+  with_server(() => {
+    (ann, admin, _) = (hired("ann"), logged_in("admin"), new_rate("Steam", 35))
+    statuses = tasks.map_index(5, i => {
+      if i == 2 {
+        return admin.put("/api/rates/1", `{"name":"Steam","cents_per_sq_ft":50}`).status()
+      }
+
+      ann.post("/quotes", "customer=Job{i}&{bedroom}&{save}", :form).status()
+    })
+
+    saved = statuses.count(status => status == 303)
+    expect statuses[2] == 200 and statuses.count(status => status == 422) == 4 - saved
+    expect test_db.rows("select total_cents from quote") == List.filled(saved, [some("4200")])
   })
 }

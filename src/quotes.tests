@@ -8,7 +8,7 @@ import ./main {
   bedroom, hired, l_shape, logged_in, measured_json, new_rate, post_quote, room_json, with_server,
 }
 import ./printed_quote { printed_amounts }
-import ./quote_form { checked_amounts }
+import ./quote_form { checked_amounts, listed_in }
 
 with scenarios
 
@@ -182,7 +182,8 @@ fn send_both_ways(
     post_quote(ann, customer, as_json)
   }
 
-  (by_api, ann.post("/quotes", form, :form), ann.post("/quotes", "{form}&save=true", :form))
+  checked = ann.post("/quotes", form, :form)
+  (by_api, checked, ann.post("/quotes", "{form}&{listed_in(checked.body)}&save=true", :form))
 }
 
 test "the API and the form agree with a plain model, and no quote changes afterward" {

@@ -71,9 +71,13 @@ def largest_job(admin):
     assert timed("copy", lambda: admin.send(f"/quotes/{quote['id']}/copy")).count("<polygon") == 200
 
     typed = [("name", name), ("rate", rate), ("corners", " ".join(f"{x},{y}" for x, y in corners))]
-    form = urllib.parse.urlencode([("customer", name), ("save", "true")] + typed * 200)
+    form = urllib.parse.urlencode([("customer", name), ("listed_rates", f"{rate}:100000"), ("save", "true")] + typed * 200)
     page = timed("form", lambda: admin.send("/quotes", form, "application/x-www-form-urlencoded"))
     assert printed_cents(page) == [price] * 200 + [200 * price]
+
+    stale = form.replace("%3A100000", "%3A99999")
+    page = timed("changed rate", lambda: admin.send("/quotes", stale, "application/x-www-form-urlencoded", 422))
+    assert page.count("went from $999.99 to $1,000.00") == 1 and page.count("<polygon") == 200
 
     # Each room's exact price ends in part of a cent, so the odd cents have to be shared out.
     exact = Fraction(price * 87, 100)
@@ -109,7 +113,7 @@ def largest_measured_job(admin):
     def send_both_ways(what, text, api_status, form_status):
         job = {"customer": name, "rooms": [{"name": name, "rate_id": rate, "measured": text}] * 200}
         typed = [("name", name), ("rate", rate), ("corners", text)]
-        form = urllib.parse.urlencode([("customer", name), ("save", "true")] + typed * 200)
+        form = urllib.parse.urlencode([("customer", name), ("listed_rates", f"{rate}:144"), ("save", "true")] + typed * 200)
         kind = "application/x-www-form-urlencoded"
         return (
             timed(f"{what}, API", lambda: admin.api("/api/quotes", job, api_status, key=what)),
