@@ -1,5 +1,7 @@
-import server/scenarios { as_user }
-import ./main { try_hiring, hired, logged_in, try_login, with_server }
+import server/scenarios { TestClient, as_user, start }
+import ./main {
+  bedroom, try_hiring, hired, logged_in, new_rate, post_quote, room_json, try_login, with_server,
+}
 
 with scenarios
 
@@ -61,5 +63,54 @@ test "someone who is disabled is signed out, and stays out until they're enabled
     expect try_login("ann", "ann-password").status() == 403
     expect admin.put(path, `{"disabled":false}`).status() == 204
     expect try_login("ann", "ann-password").status() == 200
+  })
+}
+
+// ## Shutting out an admin
+
+// The path of someone's account, as a member of staff finds it.
+fn path_of(staff: TestClient, name: Str) -> Text {
+  people = staff.get("/api/people")
+  for at in 0..people.int_at("items.size") {
+    if people.text_at("items.{at}.name") == name {
+      return "/api/people/{people.text_at("items.{at}.id")}"
+    }
+  }
+
+  panic("they have an account")
+}
+
+fn disable(staff: TestClient, name: Str) -> Int {
+  staff.put("{path_of(staff, name)}/disabled", `{"disabled":true}`).status()
+}
+
+fn reset(staff: TestClient, name: Str) -> Int {
+  staff.put("{path_of(staff, name)}/password", `{"password":"a fresh start"}`).status()
+}
+
+test "the admin whom ADMIN_NAME names shuts out other admins, until a restart names another" {
+  with_server(() => {
+    (admin, olga) = (logged_in("admin"), hired("olga", "office"))
+    (bob, cy) = (hired("bob", "admin"), hired("cy", "admin"))
+    made = post_quote(admin, "Smith", [room_json("Den", new_rate("Steam", 35), bedroom)])
+    for staff in [bob, olga] {
+      for name in ["admin", "cy"] {
+        expect disable(staff, name) == 403 and reset(staff, name) == 403
+      }
+    }
+
+    expect disable(admin, "admin") == 403
+    expect disable(admin, "bob") == 204
+    expect bob.get("/api/quotes").status() == 401
+    expect try_login("bob", "bob-password").status() == 403
+    expect reset(admin, "cy") == 204 and cy.get("/api/quotes").status() == 401
+    expect try_login("cy", "cy-password").status() == 401
+    expect try_login("cy", "a fresh start").status() == 200
+
+    start(["ADMIN_NAME=dee", "ADMIN_PASSWORD=dee-password"])
+    expect disable(admin, "cy") == 403 and disable(admin, "dee") == 403
+    dee = logged_in("dee")
+    expect disable(dee, "admin") == 204 and try_login("admin", "admin-password").status() == 403
+    expect dee.get("/api/quotes/1").body == made.body
   })
 }
