@@ -114,3 +114,28 @@ test "the admin whom ADMIN_NAME names shuts out other admins, until a restart na
     expect dee.get("/api/quotes/1").body == made.body
   })
 }
+
+// ADMIN_NAME may name the first admin, a later one in another case, someone who isn't an admin, or
+// nobody until after the server has started.
+test "staff change just those below them, and the named admin everyone but themselves" {
+  named = each("admin", "BOB", "olga", "ann", "cy", "")
+  with_server(() => {
+    ranks: [(Str, Int)] = [("ann", 0), ("olga", 1), ("oz", 1), ("admin", 2), ("bob", 2), ("cy", 2)]
+    _ = (hired("ann"), hired("olga", "office"), hired("oz", "office"), hired("bob", "admin"))
+    start(["ADMIN_NAME={named}", "ADMIN_PASSWORD="])
+    _ = hired("cy", "admin")
+    paths = ranks.map(((name, _)) => path_of(logged_in("admin"), name))
+    for (name, rank) in ranks {
+      caller = logged_in(name)
+      is_named = name == named.lower_ascii() and name is "admin" | "bob"
+      for at, (other, other_rank) in ranks {
+        status = if rank > other_rank or (is_named and other != name) { 204 } else { 403 }
+        expect caller.put("{paths[at]}/disabled", `{"disabled":true}`).status() == status
+        expect (try_login(other, "{other}-password").status() == 200) == (status == 403)
+        expect caller.put("{paths[at]}/disabled", `{"disabled":false}`).status() == status
+        same_again = "\{\"password\":\"{other}-password\"}"
+        expect caller.put("{paths[at]}/password", same_again).status() == status
+      }
+    }
+  })
+}
