@@ -36,7 +36,8 @@ None.
 - A search takes an amount as it's printed, such as `$1,200.00`. Without the dollar sign, a comma separates a list's values. A search that has both a dollar sign and `total_cents` is refused.
 - Two rates can't have names that differ only in case, as the database's locale defines it. They can differ by just a space.
 - Office staff set rates and add accounts, through the API. They choose a person's first password and can reset it, so they could sign in as an estimator.
-- Office staff can make quotes too. They can add people up to their own rank, and disable or reset only those below it. A disabled estimator's quotes stay.
+- Office staff can make quotes too. They can add people up to their own rank, and disable or reset only those below it. A disabled person's quotes stay.
+- The admin whom `ADMIN_NAME` names when the server starts, in any case, can also disable, enable and reset any other admin, but not themselves. If it's unset, or names nobody or someone who isn't an admin, nobody can until the next start.
 
 ### Measured rooms
 - A room is given by its corners, a size or a walk, and one job may mix them. In the API it has `corners` or `measured`, and both or neither gets 400. A null counts as left out.

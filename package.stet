@@ -12,4 +12,7 @@ limits src/main.stet
 
   // An opt-out could read any estimator's rows. This one only puts their own name on a quote.
   only src/quotes may use members_sql.member_names
+
+  // This one lets the admin whom ADMIN_NAME names change another admin's account.
+  only src/head_admin may use members.allowed_by_app
   nobody may use other opt-outs

@@ -16,6 +16,7 @@ import ./access { Role }
 import ./database { accounts }
 import ./failures
 import ./firm
+import ./head_admin
 import ./people
 import ./printed_quote
 import ./quote_api
@@ -70,14 +71,16 @@ fn main() {
 
   var opened = db.open_from_settings(db.all_serializable())
   opened.migrate<database.Migrations>()
-  with Db = opened {
+  named_admin = with Db = opened {
     members.add_admin_from_env("ADMIN_NAME", "ADMIN_PASSWORD", accounts, Int(Role.admin))
+    head_admin.from_settings()
   }
 
   cores.each(config.core_count(port), _ => {
     with Db = opened,
         session.Sessions = session_sql.in_db(),
-        settings.Given = settings.give(our_firm) {
+        settings.Given = settings.give(our_firm),
+        settings.Given = settings.give(named_admin) {
       http.serve(
         host,
         port,

@@ -8,6 +8,7 @@ import server/members_sql
 import server/verbs { Verbs }
 import ./access { Role }
 import ./database { accounts }
+import ./head_admin
 
 pub fn add_routes(edit router: http.Router<Text>) {
   router.with(members.slow, group => {
@@ -53,7 +54,8 @@ fn change_password(caller: SignedIn<Text>, request: Request, sent: PasswordChang
 }
 
 // ## For the office
-// The library lets staff give a role up to their own, and change only those of a lower rank.
+// The library lets staff give a role up to their own, and change only those of a lower rank. The
+// head admin may change other admins too.
 
 data People is Json { items: List<Person> }
 
@@ -76,7 +78,7 @@ data NewPassword is Json { password: Text }
 fn reset_password(staff: Staff<Text>, id: Str, new: NewPassword) -> Response {
   hash = members.hash_password(new.password, accounts)
   db.transaction(tx => {
-    members.set_password(edit tx, id, hash, members.as_staff(staff), accounts)
+    members.set_password(edit tx, id, hash, head_admin.permission(staff, id), accounts)
     http.empty(204)
   })
 }
@@ -85,9 +87,10 @@ data Disabled is Json { disabled: Bool }
 
 // Someone who leaves is disabled and not removed, so that their quotes keep their name.
 fn set_disabled(staff: Staff<Text>, edit tx: Tx, id: Str, sent: Disabled) {
+  permission = head_admin.permission(staff, id)
   if sent.disabled {
-    members.disable(edit tx, id, members.as_staff(staff), accounts)
+    members.disable(edit tx, id, permission, accounts)
   } else {
-    members.enable(edit tx, id, members.as_staff(staff), accounts)
+    members.enable(edit tx, id, permission, accounts)
   }
 }
