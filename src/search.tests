@@ -1,8 +1,10 @@
 import error
 import random
 import server/scenarios { Reply, TestClient, day, wait }
-import ./main { bedroom, hired, l_shape, new_rate, post_quote, room_json, with_server }
+import server/test_db
+import ./main { bedroom, hired, l_shape, logged_in, new_rate, post_quote, room_json, with_server }
 import ./amounts { dollars }
+import ./database
 
 with scenarios
 
@@ -126,6 +128,63 @@ test "a space at the end of part of a name counts" {
     expect customers(ask(ann, `customer starts_with "jo "`)) == "Jo Smith"
     expect customers(ask(ann, `customer not contains " smith"`)) == "Joan Goldsmith"
     expect customers(ask(ann, `customer = "jo smith "`)) == "Jo Smith"
+  })
+}
+
+test "a name is found however its marks and spaces were typed, in old quotes and in new" {
+  names: [Str] = ["O’Brien", "O'Brien", "José Ruiz", "Ann  Lee", "YILMAZ"]
+  old_rows: [Sql] = [
+    "insert into st_member (id, name, login_name, stamp) values ('m1', 'ann', 'ann', '')",
+    """
+      with heading as (
+        insert into quote (estimator_id, estimator, customer, customer_key, date, total_cents)
+        select 'm1', 'ann', name, lower(name), '2027-01-04', 18
+        from unnest(array['O’Brien', 'O''Brien', 'José Ruiz', 'Ann  Lee', 'YILMAZ']) name returning id)
+      insert into quote_line
+      select id, 1, 'Nook', '\{"corners":[\{"x":0,"y":0},\{"x":12,"y":0},\{"x":0,"y":12}]}', 144, 'Steam', 35, 18
+      from heading
+      """,
+  ]
+  settings: [Str] = ["ADMIN_NAME=admin", "ADMIN_PASSWORD=admin-password"]
+  test_db.run(
+    main.main,
+    database.Migrations.steps[..19],
+    settings: settings,
+    inserts: old_rows,
+    () => {
+      _ = logged_in("admin").put("/api/people/m1/password", `{"password":"ann-password"}`)
+      (ann, bob, rate) = (logged_in("ann"), hired("bob"), new_rate("Steam", 144))
+      for name in names { quote_for(ann, name, rate, 9, 9) }
+      for (filter, found) in [
+        (`customer contains "o'brien"`, names[..2]),
+        (`customer contains "o’brien"`, names[..2]),
+        (`customer contains "jose"`, names[2..3]),
+        (`customer = "ann lee"`, names[3..4]),
+        (`customer = "Yılmaz"`, names[4..]),
+        (`estimator = "Ann"`, names),
+        (`customer != "o'brien"`, names[2..]),
+      ] {
+        expect customers(ask(ann, filter, "&sort=id")) == "{found.join(" ")} {found.join(" ")}"
+        expect customers(ask(bob, filter)) == ""
+      }
+    },
+  )
+}
+
+test "an address is found by the same rule as a name" {
+  with_server(() => {
+    (ann, rooms) = (hired("ann"), [room_json("Den", new_rate("Steam", 35), bedroom)])
+    addresses: [Str] = ["ÉLYSÉE 5", "12 ELM STREET", "5 St John’s Road"]
+    for address in addresses { _ = post_quote(ann, "Smith", rooms, address) }
+    for (filter, at) in [
+      (`address contains "élysée"`, 0),
+      (`address contains "elysee"`, 0),
+      (`address = "12 elm street"`, 1),
+      (`address contains "john's"`, 2),
+    ] {
+      found = ask(ann, filter)
+      expect found.int_at("items.size") == 1 and found.text_at("items.0.address") == addresses[at]
+    }
   })
 }
 
