@@ -1,5 +1,6 @@
 import error
 import random
+import server/db
 import server/scenarios { Reply, TestClient, day, wait }
 import server/test_db
 import ./main { bedroom, hired, l_shape, logged_in, new_rate, post_quote, room_json, with_server }
@@ -188,41 +189,89 @@ test "an address is found by the same rule as a name" {
   })
 }
 
-// Returns up to five letters or spaces: in lower case, and as someone might type them.
-fn drawn_name(edit rng: random.Rng) -> (Text, Text) {
-  spellings: List<List<Str>> = [[" "], ["a", "A"], ["ü", "Ü", "u\u{308}"]]
+// Some text as the rule reads it, and as someone might type it.
+data Spelled { plain: Text, typed: Text }
+
+// Returns up to five letters, apostrophes or runs of spaces.
+fn drawn_text(edit rng: random.Rng) -> Spelled {
+  spellings: List<List<Str>> = [
+    [" ", "  ", "\u{a0}"],
+    ["u", "U", "ü", "Ü", "u\u{308}"],
+    ["i", "I", "ı", "İ"],
+    ["'", "’", "‘"],
+    ["ω", "Ω", "ώ"],
+  ]
   var plain = "", typed = ""
   for _ in 0..1 + rng.below(5) {
     ways = spellings[rng.below(spellings.size)]
-    plain.add(ways[0])
+    if not (ways[0] == " " and plain.ends_with(" ")) { plain.add(ways[0]) }
     typed.add(ways[rng.below(ways.size)])
   }
 
-  (plain, typed)
+  Spelled { plain, typed }
 }
 
-test "a search by customer ignores only how letters are typed, and spaces around a whole name" {
+fn drawn_value(edit rng: random.Rng) -> Spelled {
+  loop {
+    drawn = drawn_text(edit rng)
+    if not drawn.plain.is_blank() {
+      return Spelled { plain: drawn.plain.trim(), typed: drawn.typed }
+    }
+  }
+}
+
+// Copies the first quote under another heading, as a build from before this rule would save it.
+fn save_as_older_build(customer: Str, address: Str, estimator: Str) {
+  with db.Pool = db.new_pool(), db.Db = test_db.of_scene() {
+    db.transaction(tx => tx.execute("""
+      with heading as (
+        insert into quote (estimator_id, estimator, customer, customer_key, address, date, total_cents)
+        select estimator_id, {estimator}, {customer}, {unicode.name_key(customer)}, {address}, date, total_cents
+        from quote where id = 1 returning id)
+      insert into quote_line
+      select id, position, name, outline, half_sq_inches, service, cents_per_sq_ft, price_cents
+      from heading, quote_line where quote_id = 1
+      """))
+  }
+}
+
+test "each comparison of each text ignores only how it was typed, whichever build saved it" {
+  (field_at, field) = each((0, "customer"), (1, "address"), (2, "estimator"))
   with_server(() => {
-    (ann, rate) = (hired("ann"), new_rate("Steam", 144))
-    var rng = random.new(4), saved = List<(Text, Text)>()
-    while saved.size < 20 {
-      (plain, typed) = drawn_name(edit rng)
-      if plain.is_blank() { continue }
-      quote_for(ann, typed, rate, 9, 9)
-      saved.insert(0, (copy plain.trim(), typed))
+    estimator = Spelled { plain: "u'i", typed: "Ü’İ" }
+    (author, rooms) = (hired(estimator.typed), [room_json("Den", new_rate("Steam", 35), bedroom)])
+    var rng = random.new(4), saved = List<Spelled>()
+    for at in 0..20 {
+      (customer, address, other) =
+        (drawn_value(edit rng), drawn_value(edit rng), drawn_value(edit rng))
+      if at % 2 == 0 {
+        _ = post_quote(author, customer.typed, rooms, address.typed)
+      } else {
+        save_as_older_build(customer.typed, address.typed, other.typed)
+      }
+
+      saved.insert(0, [customer, address, if at % 2 == 0 { estimator } else { other }][field_at])
     }
 
+    scenarios.start([])
+    admin = logged_in("admin")
     for _ in 0..40 {
-      (plain, typed) = drawn_name(edit rng)
+      Spelled { plain, typed } = drawn_text(edit rng)
+      text = "\"{typed}\""
       for (filter, found) in [
-        ("customer contains '{typed}'", saved.filter(name => name.0.contains(plain))),
-        ("customer starts_with '{typed}'", saved.filter(name => name.0.starts_with(plain))),
-        ("customer like '%{typed}'", saved.filter(name => name.0.ends_with(plain))),
-        ("id > 0 and customer = '{typed}'", saved.filter(name => name.0 == plain.trim())),
-        ("id < 0 or '{typed}' < customer", saved.filter(name => name.0[..] > plain.trim())),
-        ("customer not in ('{typed}')", saved.filter(name => name.0 != plain.trim())),
+        ("{field} contains {text}", saved.filter(value => value.plain.contains(plain))),
+        ("{field} starts_with {text}", saved.filter(value => value.plain.starts_with(plain))),
+        ("{field} like \"%{typed}\"", saved.filter(value => value.plain.ends_with(plain))),
+        ("id > 0 and {field} = {text}", saved.filter(value => value.plain == plain.trim())),
+        ("{field} != {text}", saved.filter(value => value.plain != plain.trim())),
+        ("{field} <= {text}", saved.filter(value => value.plain[..] <= plain.trim())),
+        ("id < 0 or {text} < {field}", saved.filter(value => value.plain[..] > plain.trim())),
+        ("{field} not in ({text})", saved.filter(value => value.plain != plain.trim())),
       ] {
-        expect customers(ask(ann, filter)) == found.map(name => name.1).join(" ")
+        reply = ask(admin, filter)
+        listed =
+          List.filled_by(reply.int_at("items.size"), at => reply.text_at("items.{at}.{field}"))
+        expect listed == found.map(value => value.typed)
       }
     }
   })
