@@ -32,7 +32,9 @@ None.
 - Square feet are printed to two places, beside the exact square inches that the price comes from. In a sketch, x runs right and y runs up.
 - A wall's length is printed to the nearest inch, with ≈ if it was rounded. A wall that's drawn too short for its length to fit has none.
 - Saving the same form again within a minute opens the first quote, and doesn't make another. A room that's measured in other words makes it a different form, even if its corners are the same. So does another discount, but not the same one typed another way.
-- A search ignores case in a customer's name, and spaces around the whole name. A space at the end of part of one counts, so `starts_with "jo "` doesn't find Joan. It lists the newest first, 100 to a page.
+- A search has one rule for `customer`, `address` and `estimator`, in every comparison and in sorting. It ignores case and accents, `ı` and `İ` count as `i`, and `'`, `’` and `‘` are the same. So are `ß` and `ss`, and `ø` and `o`. A run of spaces counts as one, and spaces around a whole value are ignored. A space at the end of part of one counts, so `starts_with "jo "` doesn't find Joan. Each value is shown as it was typed.
+- That rule covers quotes from older builds from when the server next starts. So one that an older build saves while this one is running is listed, but until then its accents and marks may hide it from a search.
+- A search lists the newest first, 100 to a page.
 - A search takes an amount as it's printed, such as `$1,200.00`. Without the dollar sign, a comma separates a list's values. A search that has both a dollar sign and `total_cents` is refused.
 - Two rates can't have names that differ only in case, as the database's locale defines it. They can differ by just a space.
 - Office staff set rates and add accounts, through the API. They choose a person's first password and can reset it, so they could sign in as an estimator.

@@ -15,4 +15,7 @@ limits src/main.stet
 
   // This one lets the admin whom ADMIN_NAME names change another admin's account.
   only src/head_admin may use members.allowed_by_app
+
+  // These give older quotes their search keys at startup. main.stet claims that nothing else does.
+  only src/access may use owned.Whole.any_owner_read, owned.Whole.any_owner_insert
   nobody may use other opt-outs

@@ -119,3 +119,46 @@ pub fn visible_lines(user: MaybeStaff<Text>) -> sql.Rows<Lines> {
 
   Lines.under(Quotes.as_parents(user.caller.owner())).readable()
 }
+
+// ## Search keys
+// Each quote has a row of them, which goes with it as its lines do.
+
+pub type Keys {}
+
+Keys is tables.OfParent {
+  Parent = Quotes
+  name = "quote_key"
+  parent_column = "quote_id"
+}
+
+pub fn keys_of_own_quote(estimator: SignedIn<Text>, quote_id: Int) -> sql.Writable<Keys> {
+  Keys.under(own_quotes(estimator).as_parents()).writable().under_parent(quote_id)
+}
+
+pub fn visible_keys(user: MaybeStaff<Text>) -> sql.Rows<Keys> {
+  claim if user.staff is none { owned.Whole.for_staff never called }
+  claim before tables.OfMember.as_parents<Quotes>(member, _) { is_owner(user.caller, member) }
+
+  if user.staff is some(staff) {
+    return Keys.whole(Quotes.whole()).for_staff(staff).read_only()
+  }
+
+  Keys.under(Quotes.as_parents(user.caller.owner())).readable()
+}
+
+// What a quote's keys are made from.
+pub data Searchable is Row { id: Int, customer: Text, address: Text?, estimator: Text }
+
+data Keyed is Row { quote_id: Int }
+
+// These two reach every estimator's quotes, and are only for adding the missing keys at startup.
+pub fn quotes_without_keys() -> sql.Rows<Searchable> {
+  keyed = Keys.whole(Quotes.whole()).any_owner_read<Keyed>("true")
+  Quotes.whole().any_owner_read<Searchable>(
+    "not exists (select from {keyed} keyed where keyed.quote_id = quote.id)"
+  )
+}
+
+pub fn keys_of_any_quote() -> sql.WriteOnly<Keys, sql.ToAdd> {
+  Keys.whole(Quotes.whole()).any_owner_insert()
+}

@@ -184,5 +184,17 @@ pub Migrations is db.Schema {
           between -49 and 50
         """,
     ),
+
+    // What searches compare. The server fills it in for older quotes whenever it starts.
+    db.step(
+      "create_quote_key",
+      """
+        create table quote_key (
+          quote_id bigint primary key references quote on delete cascade,
+          customer_key text not null,
+          address_key text,
+          estimator_key text not null)
+        """,
+    ).ignorable(),
   ]
 }

@@ -23,6 +23,7 @@ import ./quote_api
 import ./quote_form
 import ./quotes
 import ./rates
+import ./search_keys
 import ./search_page
 import ./sign_in_pages
 
@@ -35,14 +36,20 @@ claim never uses Db.write except [
   rates.add_rate,
   rates.replace_rate,
   rates.delete_rate,
+  search_keys.add_missing,
 ]
 
-// Only these reach a whole table. The first two prove that they give an estimator just their own.
+// Only these reach a whole table. The first three prove that they give an estimator just their own.
 claim never uses owned.Whole.for_staff except [
   access.visible_quotes,
   access.visible_lines,
+  access.visible_keys,
   access.rates_for_staff,
 ]
+
+// Apart from these opt-outs, which are for a step that has no caller, and returns nothing.
+claim never uses owned.Whole.any_owner_read except [search_keys.add_missing]
+claim never uses owned.Whole.any_owner_insert except [search_keys.add_missing]
 
 // And an estimator isn't staff.
 claim before http.serve(config: given) { given.staff_role > Int(Role.estimator) }
@@ -72,6 +79,7 @@ fn main() {
   var opened = db.open_from_settings(db.all_serializable())
   opened.migrate<database.Migrations>()
   named_admin = with Db = opened {
+    search_keys.add_missing()
     members.add_admin_from_env("ADMIN_NAME", "ADMIN_PASSWORD", accounts, Int(Role.admin))
     head_admin.from_settings()
   }

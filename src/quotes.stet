@@ -3,18 +3,19 @@ import error
 import json { Json }
 import sql { Row }
 import time { Date }
+import unicode
 import server/db { Tx }
 import server/http { MaybeStaff, SignedIn }
 import server/members_sql
 import server/row
 import server/row_ids { Id }
-import ./access { Lines, Quotes }
+import ./access { Lines, Quotes, Searchable }
 import ./area { Corner, HalfSqInches }
 import ./discount { Percent }
 import ./firm
 import ./label { Label }
 import ./pricing { Bill, CentsPerSqFt, Line, Room, RoomCents, max_rooms }
-import ./search
+import ./search_keys
 
 // For the routes that take a job, which may have 200 rooms of 200 corners or 4,000 characters. A
 // form takes 9 bytes to send a character such as a phone's foot mark.
@@ -69,17 +70,20 @@ pub fn issue(estimator: SignedIn<Text>, edit tx: Tx, job: Job) -> Int {
   name = row.required(
     tx.one<Text>("select name from {members_sql.member_names()} where id = {estimator.id}")
   )
-  id = row.required(tx.execute_one<Int>("""
+
+  // This customer_key is the one that an older build searches by.
+  added = row.required(tx.execute_one<Searchable>("""
     insert into {access.own_quotes(estimator)}
       (customer, customer_key, address, date, estimator, discount_percent, total_cents)
-    values ({job.customer}, {search.customer_key(job.customer)}, {job.address}, {firm.today()},
+    values ({job.customer}, {unicode.name_key(job.customer)}, {job.address}, {firm.today()},
       {name}, {bill.discount_percent}, {bill.total_cents})
-    returning id
+    returning id, customer, address, estimator
     """))
 
   rows = List.filled_by(bill.lines.size, at => to_row(at + 1, bill.lines[at]))
-  _ = tx.insert_all(access.lines_of_own_quote(estimator, id), rows)
-  id
+  _ = tx.insert_all(access.lines_of_own_quote(estimator, added.id), rows)
+  search_keys.add(estimator, edit tx, added)
+  added.id
 }
 
 // Another estimator's quote gets 404, as if it didn't exist. The prices are the saved ones, and the

@@ -11,7 +11,8 @@ import server/db { Page, Tx }
 import server/db_query
 import server/http { MaybeStaff }
 import server/owned
-import ./access { Quotes }
+import ./access
+import ./search_keys
 
 pub data Search is http.Query { filter: Text = "", sort: Text = "" }
 
@@ -43,7 +44,7 @@ fn read_filter(typed: Str) -> Filter {
     fail error.bad_request("total_cents isn't in dollars, so use total in a search that has a $")
   }
 
-  with_whole_names_trimmed(filter)
+  with_whole_values_trimmed(filter)
 }
 
 // Totals are shown as $1,250.00, so staff type them that way, but to a filter a $ begins a
@@ -81,50 +82,76 @@ fn end_of_thousands(text: [u8], start: Int) -> Int {
   end
 }
 
-// What's saved beside a customer's name, so that "müller" finds "MÜLLER".
-pub fn customer_key(customer: Str) -> Text { unicode.name_key(customer) }
-
-// A search's text may be part of a name, such as "jo ", so the spaces at its ends are kept.
-fn as_customer_key(value: Value) -> Value {
-  :text(typed) = value else return value
-  words = unicode.trim(typed)
-  if words.is_empty() { value } else { :text(typed.replace(words, customer_key(words))) }
+// A search's text may be part of a value, such as "jo ", so the spaces at its ends are kept.
+fn as_key(value: Value) -> Value {
+  if value is :text(typed) { :text(search_keys.of_part(typed)) } else { value }
 }
 
-// A saved key has no spaces at its ends, so nor may a whole name that's compared with it.
-fn with_whole_names_trimmed(filter: Filter) -> Filter {
+// A saved key has no spaces at its ends, so nor may a whole value that's compared with it.
+fn with_whole_values_trimmed(filter: Filter) -> Filter {
   match filter {
-    :all_of(parts) => :all_of(parts.map(with_whole_names_trimmed))
-    :any_of(parts) => :any_of(parts.map(with_whole_names_trimmed))
-    :none_of(parts) => :none_of(parts.map(with_whole_names_trimmed))
+    :all_of(parts) => :all_of(parts.map(with_whole_values_trimmed))
+    :any_of(parts) => :any_of(parts.map(with_whole_values_trimmed))
+    :none_of(parts) => :none_of(parts.map(with_whole_values_trimmed))
     :compare(_, :contains | :starts_with | :like, _) => filter
-    :compare(left, how, :value(name)) if is_customer(left) =>
-      :compare(left, how, :value(trimmed(name)))
-    :compare(:value(name), how, right) if is_customer(right) =>
-      :compare(:value(trimmed(name)), how, right)
-    :one_of(field, names) if is_customer(field) => :one_of(field, names.map(trimmed))
+    :compare(left, how, :value(whole)) if has_key(left) =>
+      :compare(left, how, :value(trimmed(whole)))
+    :compare(:value(whole), how, right) if has_key(right) =>
+      :compare(:value(trimmed(whole)), how, right)
+    :one_of(field, wholes) if has_key(field) => :one_of(field, wholes.map(trimmed))
     else => filter
   }
 }
 
-fn is_customer(operand: Operand) -> Bool { operand is :field(name) and name.text == "customer" }
+fn has_key(operand: Operand) -> Bool {
+  operand is :field(name) and name.text is "customer" | "address" | "estimator"
+}
 
 fn trimmed(value: Value) -> Value {
-  if value is :text(name) { :text(unicode.trim(name)) } else { value }
+  if value is :text(whole) { :text(search_keys.of_whole(whole)) } else { value }
+}
+
+data KeyedQuote is Row {
+  id: Int,
+  customer: Text,
+  customer_key: Text,
+  address: Text?,
+  address_key: Text?,
+  date: Date,
+  estimator: Text,
+  estimator_key: Text,
+  total: Dollars,
+  total_cents: Int,
+}
+
+type Dollars = Decimal(2)
+
+// A quote that an older build saves beside this one has no keys until the next start. Meanwhile
+// it's compared as that build would.
+fn keyed_quotes(user: MaybeStaff<Text>) -> sql.Rows<KeyedQuote> {
+  """
+    select id, customer, address, date, estimator, total, total_cents,
+      coalesce(quote_key.customer_key, quote.customer_key) as customer_key,
+      coalesce(address_key, address) as address_key,
+      coalesce(estimator_key, estimator) as estimator_key
+    from {access.visible_quotes(user)} left join {access.visible_keys(user)} on quote_id = id
+    """
 }
 
 fn searchable(user: MaybeStaff<Text>) -> db_query.Table {
   from constants
 
   db_query.table(
-    access.visible_quotes(user),
+    keyed_quotes(user),
     fields: [
       db_query.column("id", :int),
-      db_query.column<Quotes>("customer", :text)
-        .compared_by(db_query.column("customer_key", :text), as_customer_key),
-      db_query.column("address", :text),
+      db_query.column<KeyedQuote>("customer", :text)
+        .compared_by(db_query.column("customer_key", :text), as_key),
+      db_query.column<KeyedQuote>("address", :text)
+        .compared_by(db_query.column("address_key", :text), as_key),
       db_query.column("date", :date),
-      db_query.column("estimator", :text),
+      db_query.column<KeyedQuote>("estimator", :text)
+        .compared_by(db_query.column("estimator_key", :text), as_key),
       db_query.column("total", :decimal),
       db_query.column("total_cents", :int),
     ],

@@ -277,6 +277,28 @@ test "each comparison of each text ignores only how it was typed, whichever buil
   })
 }
 
+test "a quote that an older build saves beside this one is listed at once" {
+  with_quotes((_, ann) => {
+    save_as_older_build("José", "2 Oak Lane", "ann")
+    expect customers(ask(ann, "")) == "José Goldsmith Smith"
+    expect customers(
+      ask(ann, `customer contains "JOS" and address contains "oak" and estimator = "Ann"`)
+    ) == "José"
+  })
+}
+
+test "a quote with no address is unlike every address" {
+  with_quotes((olga, ann) => {
+    _ = ann.post(
+      "/api/quotes",
+      "\{\"customer\":\"Nomad\",\"rooms\":[{room_json("Den", 1, bedroom)}]}",
+    )
+    expect customers(ask(olga, "address = null")) == "Nomad"
+    expect customers(ask(olga, `address != "1 elm street"`)) == "Nomad MÜLLER"
+    expect customers(ask(olga, `address contains ""`)) == "Goldsmith MÜLLER Smith"
+  })
+}
+
 test "an estimator's list and searches have only their own jobs" {
   with_quotes((_, ann) => {
     expect customers(ask(ann, "")) == "Goldsmith Smith"
