@@ -55,3 +55,41 @@ test "each wall of a room is labeled with its own length" (
   expect found.map(label => label.1) == lengths
   expect found[3].0 < found[0].0 < found[1].0
 }
+
+// ## Which wall a length is beside
+
+fn with_plain_marks(room: [Corner]) -> Text {
+  of_room(room).into_text().replace("\u{2032}", "'").replace("\u{2033}", `"`)
+}
+
+// The room R14' U12' L6' D5' L5" U3' L7'7" close. Its partition's faces are at x = 147.3 and 152.5.
+test "each face of a thin partition has its length on its own side" {
+  room =
+    corners_at([(0, 0), (168, 0), (168, 144), (96, 144), (96, 84), (91, 84), (91, 120), (0, 120)])
+  for walk in [copy room, room.reversed()] {
+    svg = with_plain_marks(walk)
+    expect svg.count("<text") == 7
+    for label in [
+      `x="157.5" y="54.8" text-anchor="start">5'<`,
+      `x="142.3" y="67.3" text-anchor="end">3'<`,
+      `x="140.0" y="182.5" text-anchor="middle">14'<`,
+      `x="232.5" y="98.5" text-anchor="start">12'<`,
+      `x="190.0" y="14.5" text-anchor="middle">6'<`,
+      `x="99.9" y="39.5" text-anchor="middle">7' 7"<`,
+      `x="47.5" y="111.0" text-anchor="end">10'<`,
+    ] {
+      expect svg.contains(label)
+    }
+  }
+}
+
+test "a plain room has each length outside it" {
+  svg = with_plain_marks(corners_at([(0, 0), (120, 0), (120, 144), (0, 144)]))
+  expect svg.contains(
+    `<polygon points="77.5,170.0 202.5,170.0 202.5,20.0 77.5,20.0" />`
+      + `<text x="140.0" y="182.5" text-anchor="middle">10'</text>`
+      + `<text x="207.5" y="98.5" text-anchor="start">12'</text>`
+      + `<text x="140.0" y="14.5" text-anchor="middle">10'</text>`
+      + `<text x="72.5" y="98.5" text-anchor="end">12'</text></svg>`
+  )
+}
