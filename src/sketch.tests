@@ -1,3 +1,4 @@
+import random
 import ./area { corners_at }
 
 test "a room is drawn to scale, with y upward" {
@@ -92,4 +93,124 @@ test "a plain room has each length outside it" {
       + `<text x="140.0" y="14.5" text-anchor="middle">10'</text>`
       + `<text x="72.5" y="98.5" text-anchor="end">12'</text></svg>`
   )
+}
+
+// The rest reads a sketch back as it's printed, in tenths of a pixel, and judges it by the exact
+// test for edges that meet.
+
+fn point(x: Int, y: Int) -> Corner { Corner { x, y } }
+
+fn tenths(number: Str) -> Int {
+  number.replace(".", "").to_int() else panic("that's a number")
+}
+
+fn attribute(tag: Str, name: Str) -> Str {
+  (tag.cut_text(" {name}=\"").1 else panic("the tag has it")).cut('"').0
+}
+
+fn sides(corners: [Corner]) -> List<Edge> {
+  List.filled_by(corners.size, at => outline.edge_at(corners, at))
+}
+
+// A length, and the corners of its ink in a common font.
+data Printed { words: Text, low: Corner, high: Corner }
+
+fn Printed.corners(self) -> List<Corner> {
+  [@low, point(@high.x, @low.y), @high, point(@low.x, @high.y)]
+}
+
+fn read_back(svg: Str) -> (List<Edge>, List<Printed>) {
+  corners = attribute(svg, "points").words().map(pair => {
+    (x, y) = pair.cut(',')
+    point(tenths(x), tenths(y else panic("that's a pair")))
+  })
+
+  lengths = svg.split_text("<text").list()[1..].map(tag => {
+    words = (tag.cut('>').1 else panic("the tag ends")).cut('<').0
+    wide = words.char_list().sum(c => if c.is_digit() or c == '≈' { 60 } else { 30 })
+    (x, y) = (tenths(attribute(tag, "x")), tenths(attribute(tag, "y")))
+    left = match attribute(tag, "text-anchor") {
+      "start" => x
+      "middle" => x - wide / 2
+      else => x - wide
+    }
+
+    Printed { words, low: point(left, y - 70), high: point(left + wide, y) }
+  })
+
+  (sides(corners), lengths)
+}
+
+// The wall's nearest point, but not one of the corners that it shares with its neighbors.
+fn nearest_on(wall: Edge, to: Corner) -> Corner {
+  (run, rise) = (wall.to.x - wall.from.x, wall.to.y - wall.from.y)
+  length = (run * run + rise * rise).isqrt()
+  along =
+    (((to.x - wall.from.x) * run + (to.y - wall.from.y) * rise) / length).clamp(20, length - 20)
+  point(wall.from.x + run * along / length, wall.from.y + rise * along / length)
+}
+
+fn Printed.is_beside(self, walls: [Edge], own: Int) -> Bool {
+  sight_lines = @corners().map(from => Edge { from, to: nearest_on(walls[own], from) })
+  sight_lines.any(line => (line.to.x - line.from.x).abs() + (line.to.y - line.from.y).abs() < 250)
+    and sight_lines.all(line => {
+      walls.all(wall => wall == walls[own] or edges.contact(line, wall) is :apart)
+    })
+}
+
+// A row of bays, partitions and slots of any width, some with slanted ends, turned any way.
+fn drawn_room(edit rng: random.Rng) -> List<Corner> {
+  var corners: List<Corner> = [point(0, 0)], x = 0
+  for _ in 0..2 + rng.below(6) {
+    y = 4 + rng.below(140)
+    corners.push(point(x, y))
+    x += 1 + rng.below([6, 30, 90][rng.below(3)])
+    corners.push(point(x, if rng.below(4) == 0 { 4 + rng.below(140) } else { y }))
+  }
+
+  corners.push(point(x, 0))
+  corners.dedup()
+  (across, up, lean) = (1 - 2 * rng.below(2), 1 - 2 * rng.below(2), rng.below(3) / 2)
+  is_turned = rng.below(2) == 0
+  corners.map(corner => {
+    (a, b) = (across * (corner.x + lean * corner.y), up * corner.y)
+    if is_turned { point(b, a) } else { point(a, b) }
+  })
+}
+
+test "in any room, each length is beside a wall that's that long, and nothing runs through it" {
+  var rng = random.new(8), long_walls = 0, printed = 0
+  for _ in 0..1_000 {
+    room = drawn_room(edit rng)
+    (walls, lengths) = read_back(of_room(room).into_text())
+    real_lengths = sides(room).map(wall => amounts.wall_length(wall))
+    for at, length in lengths {
+      walls_of_its_length =
+        List.filled_by(room.size, own => own).filter(own => real_lengths[own] == length.words)
+      expect walls_of_its_length.any(own => length.is_beside(walls, own))
+      for side in sides(length.corners()) {
+        expect walls.all(wall => edges.contact(side, wall) is :apart)
+      }
+
+      expect 0 <= length.low.x and length.high.x <= 2_800
+      expect lengths[..at].all(other => {
+        other.high.x < length.low.x
+          or length.high.x < other.low.x
+          or other.high.y < length.low.y
+          or length.high.y < other.low.y
+      })
+    }
+
+    // Leaving them all out would pass the rest.
+    expect lengths.any(length => length.words == real_lengths[room.size - 1])
+      or not is_long(walls[room.size - 1])
+    long_walls += walls.count(is_long)
+    printed += lengths.size
+  }
+
+  expect printed > long_walls * 3 / 4
+}
+
+fn is_long(wall: Edge) -> Bool {
+  (wall.to.x - wall.from.x).pow(2) + (wall.to.y - wall.from.y).pow(2) > 182 * 182
 }
