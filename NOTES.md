@@ -8,7 +8,7 @@ None.
 2. Walking a room clockwise or counter-clockwise gives the same area.
 3. An outline that crosses itself is never priced, and the rejection names two edges that really do cross.
 4. A quote's total is the sum of its printed room lines, to the cent.
-5. A quote that a customer was given never changes, even when the rates do. It's never deleted, and never gains or loses a line. The firm's name is the one exception: a reprint carries today's `FIRM_NAME`.
+5. A quote that a customer was given never changes, even when the rates do. It's never deleted, and never gains or loses a line. That covers its details, rooms and amounts. A reprint carries today's `FIRM_NAME`, and has today's way of drawing a sketch and wording the footnote.
 6. An estimator sees only their own jobs. Only office staff see everyone's. Quotes are numbered across the firm, so the gaps in an estimator's own numbers count the others' quotes, but tell nothing else about them.
 7. Each room is priced from the corners or the measurement that was sent, at the rate that was picked. A job with a rejected room saves nothing.
 8. A measured room has exactly the walls that were typed, in order. None is stretched, dropped or added, and a walk that doesn't return to its start is never priced.
@@ -31,6 +31,7 @@ None.
 - If a room's service no longer costs what the form listed, Save saves nothing. The form comes back as it was typed, with the new prices, and names each such service with its old and new rate, even if something else needs mending too. A form that doesn't say what it listed, such as one from an older build, comes back with just the new rate. Check shows the current prices, and names no change.
 - Square feet are printed to two places, beside the exact square inches that the price comes from. In a sketch, x runs right and y runs up.
 - A wall's length is printed to the nearest inch, with ≈ if it was rounded. A wall that's drawn too short for its length to fit has none.
+- In a sketch, a length is beside its own wall, with no other wall between them, through it or nearer to it, and clear of the other lengths. It goes at the wall's middle, or else toward an end, and outside the room, or else inside. If it fits in none of those places, it's left out.
 - Saving the same form again within a minute opens the first quote, and doesn't make another. A room that's measured in other words makes it a different form, even if its corners are the same. So does another discount, but not the same one typed another way.
 - A search has one rule for `customer`, `address` and `estimator`, in every comparison and in sorting. It ignores case and accents, `ı` and `İ` count as `i`, and `'`, `’` and `‘` are the same. So are `ß` and `ss`, and `ø` and `o`. A run of spaces counts as one, and spaces around a whole value are ignored. A space at the end of part of one counts, so `starts_with "jo "` doesn't find Joan. Each value is shown as it was typed.
 - That rule covers quotes from older builds from when the server next starts. So one that an older build saves while this one is running is listed, but until then its accents and marks may hide it from a search.

@@ -3,6 +3,7 @@ import markup
 import ./amounts
 import ./area { Corner }
 import ./edges { Edge }
+import ./length_spots { Point, Side, Spot, Wall }
 import ./outline { EdgePair }
 
 // The picture's size, and the room that's left around the outline for the walls' lengths.
@@ -36,17 +37,17 @@ fn Frame.around(corners: [Corner]) -> Frame {
   }
 }
 
-fn Frame.place(self, corner: Corner) -> (F64, F64) {
-  (
-    width / 2.0 + (F64(corner.x) - @middle_x) * @scale,
-    height / 2.0 - (F64(corner.y) - @middle_y) * @scale,
-  )
+fn Frame.place(self, corner: Corner) -> Point {
+  Point {
+    x: width / 2.0 + (F64(corner.x) - @middle_x) * @scale,
+    y: height / 2.0 - (F64(corner.y) - @middle_y) * @scale,
+  }
 }
 
 fn Frame.points(self, corners: [Corner]) -> Text {
   corners
     .map(corner => {
-      (x, y) = @place(corner)
+      Point { x, y } = @place(corner)
       "{x.to_fixed(1)},{y.to_fixed(1)}"
     })
     .join(" ")
@@ -55,12 +56,46 @@ fn Frame.points(self, corners: [Corner]) -> Text {
 // A room, with each wall's length beside it.
 pub fn of_room(corners: [Corner]) -> Html {
   frame = Frame.around(corners)
-  is_clockwise = area.is_clockwise(corners)
-  lengths = List.filled_by(
-    corners.size,
-    at => length_label(frame, outline.edge_at(corners, at), is_clockwise),
-  )
-  picture(frame, corners, lengths)
+  picture(frame, corners, lengths(frame, corners))
+}
+
+// Each goes at the middle of its wall, or else toward an end, and outside the room, or else inside.
+// One that fits in none of those places is left out.
+fn lengths(frame: Frame, corners: [Corner]) -> List<Html> {
+  real_walls = List.filled_by(corners.size, at => outline.edge_at(corners, at))
+  walls = real_walls.map(wall => Wall(frame.place(wall.from), frame.place(wall.to)))
+
+  // The outside is on the left of someone who walks the room clockwise.
+  (outside, inside): (Side, Side) = if area.is_clockwise(corners) {
+    (:left, :right)
+  } else {
+    (:right, :left)
+  }
+
+  places = [0.5, 0.2, 0.8].flat_map(share => [(share, outside), (share, inside)])
+  var taken = List<Spot>(), texts = List<Html>()
+  for at, wall in walls {
+    if wall.length < min_labeled { continue }
+    words = amounts.wall_length(real_walls[at])
+    for (share, side) in places {
+      spot = Spot.beside(wall, share, side, words)
+      if spot.is_within(width, height)
+          and taken.all(other => spot.is_apart_from(other))
+          and spot.belongs_to(walls, at) {
+        texts.push(text(spot, words))
+        taken.push(spot)
+        break
+      }
+    }
+  }
+
+  texts
+}
+
+fn text(spot: Spot, words: Str) -> Html {
+  """
+    <text x="{spot.at.x.to_fixed(1)}" y="{spot.at.y.to_fixed(1)}" text-anchor="{spot.anchor.name}">{words}</text>
+    """
 }
 
 // An outline that was rejected, with the two edges that are at fault marked.
@@ -81,7 +116,7 @@ pub fn of_open_walk(path: [Corner]) -> Html {
 }
 
 fn dot(frame: Frame, corner: Corner) -> Html {
-  (x, y) = frame.place(corner)
+  Point { x, y } = frame.place(corner)
   "<circle cx='{x.to_fixed(1)}' cy='{y.to_fixed(1)}' r='3' />"
 }
 
@@ -97,23 +132,5 @@ fn in_svg(shapes: Html) -> Html {
   """
     <svg class="sketch" viewBox="0 0 280 190" role="img" aria-label="Sketch of the room">
     {shapes}</svg>
-    """
-}
-
-fn length_label(frame: Frame, wall: Edge, is_clockwise: Bool) -> Html {
-  (run, rise) = (wall.to.x - wall.from.x, wall.to.y - wall.from.y)
-  length = F64(run * run + rise * rise).sqrt()
-  if length * frame.scale < min_labeled { return "" }
-
-  // The label goes outside the room, which is on the left of someone who walks it clockwise.
-  outward = if is_clockwise { -1.0 } else { 1.0 }
-  (out_x, out_y) = (outward * F64(rise) / length, outward * F64(run) / length)
-  (from_x, from_y) = frame.place(wall.from)
-  (to_x, to_y) = frame.place(wall.to)
-  x = (from_x + to_x) / 2.0 + 5.0 * out_x
-  y = (from_y + to_y) / 2.0 + 9.0 * out_y + 3.5
-  anchor = if out_x > 0.3 { "start" } else if out_x < -0.3 { "end" } else { "middle" }
-  """
-    <text x="{x.to_fixed(1)}" y="{y.to_fixed(1)}" text-anchor="{anchor}">{amounts.wall_length(wall)}</text>
     """
 }

@@ -95,13 +95,22 @@ test "a plain room has each length outside it" {
   )
 }
 
-// The rest reads a sketch back as it's printed, in tenths of a pixel, and judges it by the exact
-// test for edges that meet.
+test "a length that's crowded at its wall's middle moves along it, and one with no room is left out" {
+  step = corners_at([(0, 0), (180, 0), (180, 100), (150, 100), (150, 144), (0, 144)])
+  expect with_plain_marks(step).count("<text") == 6
+
+  // The slot's 8-foot side has a strip of floor behind it that's only 2 inches wide.
+  slot = corners_at([(0, 0), (120, 0), (120, 144), (4, 144), (4, 24), (2, 24), (2, 120), (0, 120)])
+  expect not with_plain_marks(slot).contains(">8'<") and with_plain_marks(slot).count("<text") == 5
+}
+
+// The rest reads a sketch back as it's printed, in hundredths of a pixel, and judges it by the
+// exact test for edges that meet.
 
 fn point(x: Int, y: Int) -> Corner { Corner { x, y } }
 
-fn tenths(number: Str) -> Int {
-  number.replace(".", "").to_int() else panic("that's a number")
+fn hundredths(number: Str) -> Int {
+  10 * (number.replace(".", "").to_int() else panic("that's a number"))
 }
 
 fn attribute(tag: Str, name: Str) -> Str {
@@ -122,20 +131,20 @@ fn Printed.corners(self) -> List<Corner> {
 fn read_back(svg: Str) -> (List<Edge>, List<Printed>) {
   corners = attribute(svg, "points").words().map(pair => {
     (x, y) = pair.cut(',')
-    point(tenths(x), tenths(y else panic("that's a pair")))
+    point(hundredths(x), hundredths(y else panic("that's a pair")))
   })
 
   lengths = svg.split_text("<text").list()[1..].map(tag => {
     words = (tag.cut('>').1 else panic("the tag ends")).cut('<').0
-    wide = words.char_list().sum(c => if c.is_digit() or c == '≈' { 60 } else { 30 })
-    (x, y) = (tenths(attribute(tag, "x")), tenths(attribute(tag, "y")))
+    wide = words.char_list().sum(c => if c.is_digit() or c == '≈' { 600 } else { 300 })
+    (x, y) = (hundredths(attribute(tag, "x")), hundredths(attribute(tag, "y")))
     left = match attribute(tag, "text-anchor") {
       "start" => x
       "middle" => x - wide / 2
       else => x - wide
     }
 
-    Printed { words, low: point(left, y - 70), high: point(left + wide, y) }
+    Printed { words, low: point(left, y - 700), high: point(left + wide, y) }
   })
 
   (sides(corners), lengths)
@@ -146,13 +155,13 @@ fn nearest_on(wall: Edge, to: Corner) -> Corner {
   (run, rise) = (wall.to.x - wall.from.x, wall.to.y - wall.from.y)
   length = (run * run + rise * rise).isqrt()
   along =
-    (((to.x - wall.from.x) * run + (to.y - wall.from.y) * rise) / length).clamp(20, length - 20)
+    (((to.x - wall.from.x) * run + (to.y - wall.from.y) * rise) / length).clamp(200, length - 200)
   point(wall.from.x + run * along / length, wall.from.y + rise * along / length)
 }
 
 fn Printed.is_beside(self, walls: [Edge], own: Int) -> Bool {
   sight_lines = @corners().map(from => Edge { from, to: nearest_on(walls[own], from) })
-  sight_lines.any(line => (line.to.x - line.from.x).abs() + (line.to.y - line.from.y).abs() < 250)
+  sight_lines.any(line => (line.to.x - line.from.x).abs() + (line.to.y - line.from.y).abs() < 2_500)
     and sight_lines.all(line => {
       walls.all(wall => wall == walls[own] or edges.contact(line, wall) is :apart)
     })
@@ -192,7 +201,7 @@ test "in any room, each length is beside a wall that's that long, and nothing ru
         expect walls.all(wall => edges.contact(side, wall) is :apart)
       }
 
-      expect 0 <= length.low.x and length.high.x <= 2_800
+      expect 0 <= length.low.x and length.high.x <= 28_000
       expect lengths[..at].all(other => {
         other.high.x < length.low.x
           or length.high.x < other.low.x
@@ -212,5 +221,5 @@ test "in any room, each length is beside a wall that's that long, and nothing ru
 }
 
 fn is_long(wall: Edge) -> Bool {
-  (wall.to.x - wall.from.x).pow(2) + (wall.to.y - wall.from.y).pow(2) > 182 * 182
+  (wall.to.x - wall.from.x).pow(2) + (wall.to.y - wall.from.y).pow(2) > 1_820 * 1_820
 }

@@ -133,6 +133,18 @@ def largest_measured_job(admin):
     assert refusal["code"] == "bad_measurement" and page.count("at most 4,000 characters") == 200
 
 
+def most_crowded_sketches(admin):
+    rate = admin.api("/api/rates", {"name": "Dry", "cents_per_sq_ft": 1}, 201)["id"]
+
+    # A comb of long slanted teeth. Each place that's tried for a length is near many walls.
+    teeth = [(400 * i + (60_000 if i % 2 else 0), 100_000 if i % 2 else 100) for i in range(-100, 98)]
+    corners = teeth + [(100_000, 0), (-100_000, 0)]
+    room = {"name": "Comb", "rate_id": rate, "corners": [{"x": x, "y": y} for x, y in corners]}
+    quote = admin.api("/api/quotes", {"customer": "Comb", "rooms": [room] * 200}, 201)
+    assert timed("crowded, print", lambda: admin.send(f"/quotes/{quote['id']}")).count("<polygon") == 200
+    assert timed("crowded, copy", lambda: admin.send(f"/quotes/{quote['id']}/copy")).count("<polygon") == 200
+
+
 def many_at_once(admin):
     rate = admin.api("/api/rates", {"name": "Steam", "cents_per_sq_ft": 144}, 201)["id"]
 
@@ -157,6 +169,7 @@ try:
     assert "ready" in server.stdout.readline()
     largest_job(Client("admin"))
     largest_measured_job(Client("admin"))
+    most_crowded_sketches(Client("admin"))
     many_at_once(Client("admin"))
 finally:
     server.terminate()
