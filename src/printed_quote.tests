@@ -2,7 +2,8 @@ import random
 import server/scenarios
 import ./area { corners_at }
 import ./main {
-  Offer, bedroom, hired, l_shape, new_rate, offers, post_quote, ten_off, room_json, with_server,
+  Offer, bedroom, hired, l_shape, measured_json, new_rate, offers, post_quote, ten_off, room_json,
+  with_server,
 }
 
 with scenarios
@@ -131,5 +132,26 @@ test "a discount that comes to nothing is still printed" {
     _ = post_quote(ann, "Smith", ten_off.rooms_json(), discount_json: "10")
     page = ann.get("/quotes/1").body
     expect page.count("was $0.00") == 2 and page.contains("Includes 10% off. You save $0.00.")
+  })
+}
+
+const plain_footnote: Str =
+  "Each room is priced from its exact area in square inches, to the nearest cent."
+
+const discount_footnote: Str = "Each room is priced from its exact area in square inches. The total is rounded to the nearest cent, and the rooms share the odd cents."
+
+fn footnote_of(page: Str) -> Str {
+  (page.cut_text("<p><small>").1 else panic("there's a footnote")).cut('<').0
+}
+
+test "two like rooms that are a cent apart have a footnote that says why" {
+  with_server(() => {
+    (ann, steam) = (hired("ann"), new_rate("Steam", 35))
+    rooms = List.filled(2, measured_json("Den", steam, `10'6" x 12'`))
+    _ = (post_quote(ann, "Smith", rooms, discount_json: "15"), post_quote(ann, "Smith", rooms))
+    (discounted, plain) = (ann.get("/quotes/1").body, ann.get("/quotes/2").body)
+    expect printed_amounts(discounted) == [3749, 3748, 7497]
+    expect footnote_of(discounted) == discount_footnote
+    expect printed_amounts(plain) == [4410, 4410, 8820] and footnote_of(plain) == plain_footnote
   })
 }
