@@ -155,3 +155,24 @@ test "two like rooms that are a cent apart have a footnote that says why" {
     expect printed_amounts(plain) == [4410, 4410, 8820] and footnote_of(plain) == plain_footnote
   })
 }
+
+// At $1.44 a square foot, a square inch costs a cent. So a triangle's full price is rounded too.
+test "a quote's footnote is true of its own amounts, at any discount" {
+  with_server(() => {
+    (ann, rate) = (hired("ann"), new_rate("Steam", 144))
+    var rng = random.new(9)
+    for percent in 0..=100 {
+      legs = List.filled_by(1 + rng.below(4), _ => 1 + rng.below(400))
+      rooms = legs.map(leg => room_json("Nook", rate, [(0, 0), (leg, 0), (0, 1)]))
+      made = post_quote(ann, "Smith", rooms, discount_json: "{percent}")
+      page = ann.get("/quotes/{made.int_at("id")}").body
+      (printed, full) = (printed_amounts(page), legs.map(leg => (leg + 1) / 2))
+      if footnote_of(page) == plain_footnote {
+        expect printed[..legs.size] == full
+      } else {
+        expect footnote_of(page) == discount_footnote and percent > 0
+        expect (100 * printed[legs.size] - full.sum() * (100 - percent)).abs() <= 50
+      }
+    }
+  })
+}
