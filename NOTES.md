@@ -61,6 +61,7 @@ None.
 - The total is the job's full price less the percentage, to the nearest cent, with half a cent going up. The saving is the difference.
 - Rooms that were each rounded alone might not add up to that total (rule 4). So each room's discounted price is rounded down, and the cents that are left go one each to the rooms that lost the most, or to the earlier of two that lost the same. A room is always less than a cent from its exact price, but two like rooms can be a cent apart.
 - With a discount, every printed room has its full price in small print, as in "was $42.00", even if it saves nothing. Under the total is "Includes 10% off. You save $8.61." With none, neither is printed.
+- With a discount, the footnote says that the total is rounded to the nearest cent, and that the rooms share the odd cents. With none, it says that each room is priced to the nearest cent.
 - Checking the form shows the prices that the quote will have, with their full prices. A rejected room is left out, so mending or adding a room can move another by a cent. While the discount can't be read, no room shows a price.
 - The API's `price_cents` and `total_cents`, and the totals in lists and searches, are after the discount. A quote's reply always has `discount_percent`, `saving_cents` and each room's `full_price_cents`.
 - A copy has its quote's discount. If there's none, its box is blank.

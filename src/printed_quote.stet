@@ -48,7 +48,7 @@ fn sheet(firm_name: Str, quote: Quote) -> Html {
     <thead><tr><th>Sketch</th><th>Room</th><th class="number">Area</th><th class="number">Price</th></tr></thead>
     {table_body(quote.bill)}
     </table>{saving(quote.bill)}
-    <p><small>Each room is priced from its exact area in square inches, to the nearest cent.</small></p>
+    <p><small>{footnote(quote.bill)}</small></p>
     <p class="screen-only">Print this page for the customer. To revise it, <a href="/quotes/{heading.id.value}/copy">copy it to a new quote</a>.</p>
     """
 }
@@ -56,6 +56,14 @@ fn sheet(firm_name: Str, quote: Quote) -> Html {
 fn saving(bill: Bill) -> Html {
   if bill.discount_percent == 0 { return "" }
   "<p class='saving'>Includes {bill.discount_percent}% off. You save {dollars(bill.saving_cents)}.</p>"
+}
+
+fn footnote(bill: Bill) -> Text {
+  if bill.discount_percent == 0 {
+    return "Each room is priced from its exact area in square inches, to the nearest cent."
+  }
+
+  "Each room is priced from its exact area in square inches. The total is rounded to the nearest cent, and the rooms share the odd cents."
 }
 
 fn table_body(bill: Bill) -> Html {
