@@ -53,3 +53,7 @@ These are in addition to the seven above. The worst is first.
 3. **A quote that the office revises leaves its estimator's list.** A copy belongs to whoever saves it, so it prints their name as "Estimator". The first estimator gets 404 for it, and sees only the old price.
 4. **A narrow room's sketch doesn't give its width.** The hall `3' x 30'` is marked 30′ twice and nothing else, as NOTES.md allows, so the customer can't check its area.
 5. **Two more searches can mislead.** `estimator = "Ann"` finds none of `ann`'s quotes, though signing in ignores case. `GET /api/quotes?customer=Smith` ignores the unknown parameter, and lists every customer.
+
+## What came of both reviews
+
+Five faults were fixed: the sketch's lengths, saving at a rate that wasn't shown, searches that missed a name, shutting out an admin, and the discounted footnote. The owner settled the other questions, and those things stay as they are.
