@@ -32,7 +32,7 @@ None.
 - Square feet are printed to two places, beside the exact square inches that the price comes from. In a sketch, x runs right and y runs up.
 - A wall's length is printed to the nearest inch, with ≈ if it was rounded. A wall that's drawn too short for its length to fit has none.
 - In a sketch, a length is beside its own wall, with no other wall between them, through it or nearer to it, and clear of the other lengths. It goes at the wall's middle, or else toward an end, and outside the room, or else inside. If it fits in none of those places, it's left out.
-- Saving the same form again within a minute opens the first quote, and doesn't make another. A room that's measured in other words makes it a different form, even if its corners are the same. So does another discount, but not the same one typed another way.
+- Saving the same form again within a minute opens the first quote, and doesn't make another. If one of its rates has changed in between, the form comes back instead. A room that's measured in other words makes it a different form, even if its corners are the same. So does another discount, but not the same one typed another way.
 - A search has one rule for `customer`, `address` and `estimator`, in every comparison and in sorting. It ignores case and accents, `ı` and `İ` count as `i`, and `'`, `’` and `‘` are the same. So are `ß` and `ss`, and `ø` and `o`. A run of spaces counts as one, and spaces around a whole value are ignored. A space at the end of part of one counts, so `starts_with "jo "` doesn't find Joan. Each value is shown as it was typed.
 - That rule covers quotes from older builds from when the server next starts. So one that an older build saves while this one is running is listed, but until then its accents and marks may hide it from a search.
 - A search lists the newest first, 100 to a page.
