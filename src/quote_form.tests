@@ -41,6 +41,57 @@ test "an estimator checks their rooms, and then saves the quote" {
   })
 }
 
+test "a new form says so if the price list is empty" {
+  with_server(() => {
+    (ann, words) = (hired("ann"), "The office hasn't added any rates yet.")
+    expect ann.get("/quotes/new").contains(words)
+    _ = new_rate("Steam", 35)
+    expect not ann.get("/quotes/new").contains(words)
+  })
+}
+
+test "the blank room that a check adds has the last room's service picked" {
+  with_ann(ann => {
+    expect new_rate("Dry", 50) == 2
+    checked = ann.post("/quotes", "{den("10' x 12'")}&{den("10' x 12'", rate_id: 2)}").body
+    expect checked_amounts(checked) == [4200, 6000]
+    expect values_of("rate", checked) == ["1", "2", "2"] and boxes(checked)[2] == ""
+  })
+}
+
+test "a form has a blank room until it has 200, and can't have more" {
+  with_ann(ann => {
+    room = "&{den("10' x 12'")}"
+    expect boxes(ann.post("/quotes", "customer=Smith{room.repeat(199)}").body)
+      == List<Text>.filled(199, "10' x 12'") + [""]
+
+    full = ann.post("/quotes", "customer=Smith{room.repeat(200)}").body
+    expect boxes(full) == List<Text>.filled(200, "10' x 12'")
+    expect ann.post("/quotes", "{as_sent(full)}&save=true").contains("$8,400.00")
+    expect ann.path == "/quotes/1"
+
+    expect ann.post("/quotes", "customer=Smith{room.repeat(201)}{each("", "&{save}")}").status()
+      == 400
+  })
+}
+
+test "the form drops the spaces around a name or an address, and the API keeps them" {
+  with_ann(ann => {
+    _ = ann.post(
+      "/quotes",
+      "customer=+Smith+&address=+1+Elm+&name=+Den+&rate=1&corners=10'+x+12'&{save}",
+    )
+    _ = post_quote(logged_in("ann"), " Smith ", [measured_json(" Den ", 1, "10' x 12'")], " 1 Elm ")
+    (by_form, by_api) = (ann.get("/api/quotes/1"), ann.get("/api/quotes/2"))
+    for (field, trimmed) in [("customer", "Smith"), ("address", "1 Elm"), ("rooms.0.name", "Den")] {
+      expect by_form.text_at(field) == trimmed and by_api.text_at(field) == " {trimmed} "
+    }
+
+    found = ann.get("/api/quotes?filter={`customer = "smith"`.percent_encode()}")
+    expect found.int_at("items.size") == 2
+  })
+}
+
 test "a crossed outline comes back with its two edges named and marked, and no price" {
   with_ann(ann => {
     refused = ann.post("/quotes", "customer=Smith&{bedroom}&{bow_tie}&{save}")
@@ -85,6 +136,17 @@ test "a copy starts from a quote's rooms, at today's rates" {
     expect copied.contains(`value="Smith"`) and copied.contains("<b>$60.00")
     _ = logged_in("admin").delete("/api/rates/1")
     expect ann.get("/quotes/1/copy").contains("needs a service")
+  })
+}
+
+test "a renamed service keeps its old name on a quote, and has to be picked again in a copy" {
+  with_ann(ann => {
+    _ = ann.post("/quotes", "customer=Smith&{den("10' x 12'")}&{save}")
+    set_rate(1, "Hot water", 35)
+    (printed, copied) = (ann.get("/quotes/1"), ann.get("/quotes/1/copy"))
+    expect printed.contains("Steam") and not printed.contains("Hot water")
+    expect checked_amounts(copied.body) == []
+      and copied.contains("needs a service from the price list")
   })
 }
 
@@ -155,6 +217,10 @@ fn fields_of(page: Str) -> List<(Text, Text)> {
   fields
 }
 
+fn values_of(name: Str, page: Str) -> List<Text> {
+  fields_of(page).filter(field => field.0 == name).map(field => field.1)
+}
+
 fn as_sent(page: Str) -> Text {
   fields_of(page).map(((name, value)) => "{name}={value.percent_encode()}").join("&")
 }
@@ -183,12 +249,12 @@ test "a job is the same after it's checked, and after it's copied" {
 
 // ## Measured rooms
 
-fn den(text: Str) -> Text { "name=Den&rate=1&corners={text.percent_encode()}" }
+fn den(text: Str, rate_id: Int = 1) -> Text {
+  "name=Den&rate={rate_id}&corners={text.percent_encode()}"
+}
 
 // What's in each room's box. The last is the blank room's.
-fn boxes(page: Str) -> List<Text> {
-  fields_of(page).filter(field => field.0 == "corners").map(field => field.1)
-}
+fn boxes(page: Str) -> List<Text> { values_of("corners", page) }
 
 test "a measured room is checked, saved and copied as it was typed" {
   with_ann(ann => {
@@ -408,6 +474,32 @@ test "Save brings the form back if a room's rate has changed since it was checke
     _ = ann.post("/quotes", "{as_sent(back.body)}&save=true")
     expect test_db.rows("select id from quote").size == 1
     expect ann.get("/api/quotes/1").int_at("total_cents") == 6000
+  })
+}
+
+test "a form that's sent again within a minute comes back if its rate has changed in between" {
+  with_ann(ann => {
+    form = "{filled_in(ann.get("/quotes/new").body, den("10' x 12'"))}&save=true"
+    _ = ann.post("/quotes", form)
+    set_rate(1, "Steam", 50)
+
+    back = ann.post("/quotes", form)
+    expect back.status() == 422 and back.contains("Steam went from $0.35 to $0.50 per sq ft.")
+    listed = ann.get("/api/quotes")
+    expect listed.int_at("items.size") == 1 and listed.int_at("items.0.total_cents") == 4200
+  })
+}
+
+test "Save brings the form back as it was typed if a room's service has been deleted" {
+  with_ann(ann => {
+    expect new_rate("Dry", 50) == 2
+    form = filled_in(ann.get("/quotes/new").body, den("10' x 12'", rate_id: 2))
+    expect logged_in("admin").delete("/api/rates/2").status() == 204
+
+    back = ann.post("/quotes", "{form.replace("Smith", "Jones")}&save=true")
+    expect back.status() == 422 and back.contains("needs a service from the price list")
+    expect values_of("customer", back.body) == ["Jones"] and boxes(back.body) == ["10' x 12'", ""]
+    expect test_db.rows("select id from quote").is_empty()
   })
 }
 

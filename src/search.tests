@@ -172,6 +172,19 @@ test "a name is found however its marks and spaces were typed, in old quotes and
   )
 }
 
+test "names are sorted and found by their plain letters" {
+  with_server(() => {
+    (ann, rooms) = (hired("ann"), [room_json("Den", new_rate("Steam", 35), bedroom)])
+    for customer in ["Zed", "Émile", "Strauß", "bob", "Søren", "Åsa"] {
+      _ = post_quote(ann, customer, rooms)
+    }
+
+    expect customers(ask(ann, "", "&sort=customer")) == "Åsa bob Émile Søren Strauß Zed"
+    expect customers(ask(ann, `customer = "strauss"`)) == "Strauß"
+    expect customers(ask(ann, `customer contains "soren"`)) == "Søren"
+  })
+}
+
 test "an address is found by the same rule as a name" {
   with_server(() => {
     (ann, rooms) = (hired("ann"), [room_json("Den", new_rate("Steam", 35), bedroom)])
