@@ -13,6 +13,7 @@ import server/http { MaybeStaff }
 import server/owned
 import ./access
 import ./search_keys
+import ./typed_amounts
 
 pub data Search is http.Query { filter: Text = "", sort: Text = "" }
 
@@ -38,48 +39,13 @@ pub fn find(user: MaybeStaff<Text>, edit tx: Tx, search: Search, paging: Paging)
 
 fn read_filter(typed: Str) -> Filter {
   if typed.is_blank() { return filters.everything() }
-  plain = with_plain_amounts(typed)
+  plain = typed_amounts.make_plain(typed)
   filter = filters.parse(plain)
   if plain != typed and filter.paths() is some(fields) and fields.has(["total_cents"]) {
     fail error.bad_request("total_cents isn't in dollars, so use total in a search that has a $")
   }
 
   with_whole_values_trimmed(filter)
-}
-
-// Totals are shown as $1,250.00, so staff type them that way, but to a filter a $ begins a
-// parameter, and a comma ends a number. What's inside quotes is part of a name, and is kept.
-fn with_plain_amounts(filter: Str) -> Text {
-  var kept = "", open_quote: Char? = none, is_escaped = false, amount_end = 0
-  for (at, c) in unicode.char_indices(filter) {
-    if is_escaped {
-      is_escaped = false
-    } else if open_quote is some(quote) {
-      is_escaped = c == '\\'
-      if c == quote { open_quote = none }
-    } else if c is '"' | '\'' {
-      open_quote = c
-    } else if c == '$' {
-      amount_end = end_of_thousands(filter, filter.skip(at + 1, " "))
-      continue
-    } else if c == ',' and at < amount_end {
-      continue
-    }
-
-    kept.push_char(c)
-  }
-
-  kept
-}
-
-const digits = ascii_set("0123456789")
-
-// Returns where a number like 12,345,678 ends, or `start` if there's no such number there.
-fn end_of_thousands(text: [u8], start: Int) -> Int {
-  var end = text.skip(start, digits)
-  if not 1 <= end - start <= 3 { return start }
-  while text.get(end) == ',' and text.skip(end + 1, digits) == end + 4 { end += 4 }
-  end
 }
 
 // A search's text may be part of a value, such as "jo ", so the spaces at its ends are kept.

@@ -9,9 +9,6 @@ import ./database
 
 with scenarios
 
-expect with_plain_amounts(`total > $5 and customer in ("A\"$", '$"') or total < $9`)
-  == `total > 5 and customer in ("A\"$", '$"') or total < 9`
-
 test "any text is read as a search, or refused" (start: Text, rest: Text) {
   _ = read_filter("{start}${rest}") catch error.Error { status: 400, .. } { return }
 }
