@@ -2,13 +2,13 @@
 //
 //     customer contains "smith" and date >= 2027-01-01 and total < 250.00
 import error
-import filters { Filter, Operand, Value }
+import filters { Comparison, Filter, Operand, Value }
 import json { Json }
 import sql { Row }
 import time { Date }
 import unicode
 import server/db { Page, Tx }
-import server/db_query
+import server/db_query { FieldOf }
 import server/http { MaybeStaff }
 import server/owned
 import ./access
@@ -45,37 +45,39 @@ fn read_filter(typed: Str) -> Filter {
     fail error.bad_request("total_cents isn't in dollars, so use total in a search that has a $")
   }
 
-  with_whole_values_trimmed(filter)
+  with_keys(filter)
 }
 
-// A search's text may be part of a value, such as "jo ", so the spaces at its ends are kept.
-fn as_key(value: Value) -> Value {
-  if value is :text(typed) { :text(search_keys.of_part(typed)) } else { value }
-}
-
-// A saved key has no spaces at its ends, so nor may a whole value that's compared with it.
-fn with_whole_values_trimmed(filter: Filter) -> Filter {
+// Turns each text that's compared with a keyed field into a key, like the ones that were saved.
+fn with_keys(filter: Filter) -> Filter {
   match filter {
-    :all_of(parts) => :all_of(parts.map(with_whole_values_trimmed))
-    :any_of(parts) => :any_of(parts.map(with_whole_values_trimmed))
-    :none_of(parts) => :none_of(parts.map(with_whole_values_trimmed))
-    :compare(_, :contains | :starts_with | :like, _) => filter
-    :compare(left, how, :value(whole)) if has_key(left) =>
-      :compare(left, how, :value(trimmed(whole)))
-    :compare(:value(whole), how, right) if has_key(right) =>
-      :compare(:value(trimmed(whole)), how, right)
-    :one_of(field, wholes) if has_key(field) => :one_of(field, wholes.map(trimmed))
+    :all_of(parts) => :all_of(parts.map(with_keys))
+    :any_of(parts) => :any_of(parts.map(with_keys))
+    :none_of(parts) => :none_of(parts.map(with_keys))
+    :compare(field, how, :value(typed)) if is_keyed(field) =>
+      :compare(field, how, :value(key_for(typed, how)))
+    :compare(:value(typed), how, field) if is_keyed(field) =>
+      :compare(:value(key_for(typed, how)), how, field)
+    :one_of(field, choices) if is_keyed(field) =>
+      :one_of(field, choices.map(typed => key_for(typed, :equal)))
     else => filter
   }
 }
 
-fn has_key(operand: Operand) -> Bool {
-  operand is :field(name) and name.text is "customer" | "address" | "estimator"
+fn is_keyed(operand: Operand) -> Bool {
+  operand is :field(name) and keyed_fields().any(field => field.name == name.text)
 }
 
-fn trimmed(value: Value) -> Value {
-  if value is :text(whole) { :text(search_keys.of_whole(whole)) } else { value }
+// Part of a value, such as "jo ", keeps the spaces at its ends. A whole value doesn't.
+fn key_for(typed: Value, how: Comparison) -> Value {
+  :text(text) = typed else return typed
+  match how {
+    :contains | :starts_with | :like => :text(search_keys.of_part(text))
+    :equal | :less | :at_most | :greater | :at_least => :text(search_keys.of_whole(text))
+  }
 }
+
+// ## What can be searched
 
 data KeyedQuote is Row {
   id: Int,
@@ -104,23 +106,33 @@ fn keyed_quotes(user: MaybeStaff<Text>) -> sql.Rows<KeyedQuote> {
     """
 }
 
+// The texts that are compared and sorted by their keys.
+fn keyed_fields() -> List<FieldOf<KeyedQuote>> {
+  from constants
+
+  [
+    keyed(db_query.column("customer", :text), db_query.column("customer_key", :text)),
+    keyed(db_query.column("address", :text), db_query.column("address_key", :text)),
+    keyed(db_query.column("estimator", :text), db_query.column("estimator_key", :text)),
+  ]
+}
+
+// The library could make a filter's values into keys, but it can't tell a whole value from part of
+// one. So with_keys does that, and here they're left as they are.
+fn keyed(take field: FieldOf<KeyedQuote>, take key: FieldOf<KeyedQuote>) -> FieldOf<KeyedQuote> {
+  field.compared_by(key, unchanged)
+}
+
+fn unchanged(value: Value) -> Value { value }
+
 fn searchable(user: MaybeStaff<Text>) -> db_query.Table {
   from constants
 
-  db_query.table(
-    keyed_quotes(user),
-    fields: [
-      db_query.column("id", :int),
-      db_query.column<KeyedQuote>("customer", :text)
-        .compared_by(db_query.column("customer_key", :text), as_key),
-      db_query.column<KeyedQuote>("address", :text)
-        .compared_by(db_query.column("address_key", :text), as_key),
-      db_query.column("date", :date),
-      db_query.column<KeyedQuote>("estimator", :text)
-        .compared_by(db_query.column("estimator_key", :text), as_key),
-      db_query.column("total", :decimal),
-      db_query.column("total_cents", :int),
-    ],
-    rule: filters.everything(),
-  )
+  other_fields: List<FieldOf<KeyedQuote>> = [
+    db_query.column("id", :int),
+    db_query.column("date", :date),
+    db_query.column("total", :decimal),
+    db_query.column("total_cents", :int),
+  ]
+  db_query.table(keyed_quotes(user), keyed_fields() + other_fields, rule: filters.everything())
 }

@@ -2,7 +2,7 @@ expect of_part("  Ann \u{a0}O’NEÍLL ") == " ann o'neill "
 expect of_whole("  Ann \u{a0}O’NEÍLL ") == "ann o'neill"
 expect of_whole("Müller") != of_whole("Mueller")
 
-// A whole value in a search is made a key twice. A key that changed again would never be found.
+// So a name that's typed in its plainest form always finds itself.
 test "any character's key is its own key, and is the same in either case and either normal form" {
   for code in 0..0x2_0000 {
     c = Char.of(u32(code)) else continue
