@@ -3,7 +3,6 @@ import error
 import json { Json }
 import sql { Row }
 import time { Date }
-import unicode
 import server/db { Tx }
 import server/http { MaybeStaff, SignedIn }
 import server/members_sql
@@ -71,11 +70,11 @@ pub fn issue(estimator: SignedIn<Text>, edit tx: Tx, job: Job) -> Int {
     tx.one<Text>("select name from {members_sql.member_names()} where id = {estimator.id}")
   )
 
-  // This customer_key is the one that an older build searches by.
+  legacy_key = search_keys.legacy_key(job.customer)
   added = row.required(tx.execute_one<Searchable>("""
     insert into {access.own_quotes(estimator)}
       (customer, customer_key, address, date, estimator, discount_percent, total_cents)
-    values ({job.customer}, {unicode.name_key(job.customer)}, {job.address}, {firm.today()},
+    values ({job.customer}, {legacy_key}, {job.address}, {firm.today()},
       {name}, {bill.discount_percent}, {bill.total_cents})
     returning id, customer, address, estimator
     """))

@@ -95,14 +95,17 @@ data KeyedQuote is Row {
 type Dollars = Decimal(2)
 
 // A quote that an older build saves beside this one has no keys until the next start. Meanwhile
-// it's compared as that build would.
+// it's compared as that build would: by its legacy key, and by its other texts as they were typed.
 fn keyed_quotes(user: MaybeStaff<Text>) -> sql.Rows<KeyedQuote> {
   """
     select id, customer, address, date, estimator, total, total_cents,
-      coalesce(quote_key.customer_key, quote.customer_key) as customer_key,
+      coalesce(customer_key, legacy_key) as customer_key,
       coalesce(address_key, address) as address_key,
       coalesce(estimator_key, estimator) as estimator_key
-    from {access.visible_quotes(user)} left join {access.visible_keys(user)} on quote_id = id
+    from (
+      select id, customer, address, date, estimator, total, total_cents, customer_key as legacy_key
+      from {access.visible_quotes(user)}) quote
+    left join {access.visible_keys(user)} on quote_id = id
     """
 }
 

@@ -36,7 +36,14 @@ pub fn add(estimator: SignedIn<Text>, edit tx: Tx, quote: Searchable) {
   tx.insert(access.keys_of_own_quote(estimator, quote.id), keys_of(quote))
 }
 
-// Gives keys to the quotes that an older build saved. Another server may be doing the same.
+// ## Older builds
+// A build from before these keys may have saved quotes, and may still be running beside this one.
+
+// It searches by this key, which ignores case but not accents, and is in the quote's own row. Its
+// column there is also named customer_key, and can't be renamed while such a build may run.
+pub fn legacy_key(customer: Str) -> Text { unicode.name_key(customer) }
+
+// Gives keys to the quotes that it saved. Another server may be doing the same.
 pub fn add_missing() {
   db.each_batch<Searchable>("select * from {access.quotes_without_keys()}", quotes => {
     keys = quotes.map(keys_of)
