@@ -13,7 +13,8 @@ import ./pricing { CentsPerSqFt, Room, max_rooms }
 import ./quotes { Job, Quote }
 import ./typed_corners
 
-// `name`, `rate` and `corners` are sent once for each room. `corners` may hold a size or a walk.
+// These are the names that a browser posts, so they have to stay. `name`, `rate` and `corners` are
+// sent once for each room, and make a TypedRoom.
 pub data Draft is http.Form {
   customer: Text = "",
   address: Text = "",
@@ -25,26 +26,26 @@ pub data Draft is http.Form {
   save: Bool = false,
 } where name.size == rate.size and name.size == corners.size and name.size <= max_rooms
 
-pub data TypedRoom { name: Text = "", rate: Text = "", corners: Text = "" }
+// `shape` is the room's size, walk or corners.
+pub data TypedRoom { name: Text = "", rate: Text = "", shape: Text = "" }
 
 spec fn Draft.all_rooms(self) -> [TypedRoom] {
   range_list(0, @name.size)
-    .map(at => TypedRoom { name: @name[at], rate: @rate[at], corners: @corners[at] })
+    .map(at => TypedRoom { name: @name[at], rate: @rate[at], shape: @corners[at] })
 }
 
 // Leaves out the rooms that are blank.
 pub fn Draft.rooms(self) -> List<TypedRoom> {
-  claim result
-    == @all_rooms().filter(room => not (room.name.is_blank() and room.corners.is_blank()))
+  claim result == @all_rooms().filter(room => not (room.name.is_blank() and room.shape.is_blank()))
 
   typed = List.filled_by(@name.size, at => TypedRoom {
     name: @name[at],
     rate: @rate[at],
-    corners: @corners[at],
+    shape: @corners[at],
   })
 
   prove typed == @all_rooms()
-  typed.filter(room => not (room.name.is_blank() and room.corners.is_blank()))
+  typed.filter(room => not (room.name.is_blank() and room.shape.is_blank()))
 }
 
 // Starts a draft from a saved quote. A service that has left the price list has to be picked again.
@@ -75,16 +76,16 @@ pub data Tangle { why: Text, corners: List<Corner>, pair: EdgePair }
 pub data OpenWalk { why: Text, path: List<Corner> }
 
 pub fn TypedRoom.plan(self) -> Plan {
-  claim if typed_corners.parse(@corners) returns sent {
+  claim if typed_corners.parse(@shape) returns sent {
     succeeds and result == :corners(sent)
   } else {
-    succeeds == (not typed_corners.is_meant(@corners) and plan.of_measurement(@corners) returns _)
-      and if succeeds { result.is_measured_by(@corners) }
+    succeeds == (not typed_corners.is_meant(@shape) and plan.of_measurement(@shape) returns _)
+      and if succeeds { result.is_measured_by(@shape) }
   }
 
-  sent = typed_corners.parse(@corners) catch slip {
-    if typed_corners.is_meant(@corners) { fail slip }
-    return plan.of_measurement(@corners)
+  sent = typed_corners.parse(@shape) catch slip {
+    if typed_corners.is_meant(@shape) { fail slip }
+    return plan.of_measurement(@shape)
   }
 
   :corners(sent)
@@ -179,13 +180,14 @@ pub fn Draft.rate_changes(self, price_list: [Rate]) -> List<RateChange> {
 
 pub data NotReady { why: Text }
 
-pub spec fn Draft.has_heading(self) -> Bool {
+// A job's details are all that it has besides its rooms.
+pub spec fn Draft.has_valid_details(self) -> Bool {
   Label.of(unicode.trim(@customer)) is not none
     and (@address.is_blank() or Label.of(unicode.trim(@address)) is not none)
     and discount.read(@discount_percent) is not none
 }
 
-pub spec fn Draft.heads(self, job: Job) -> Bool {
+pub spec fn Draft.gives_details_of(self, job: Job) -> Bool {
   job.customer == unicode.trim(@customer)
     and discount.read(@discount_percent) == job.discount_percent
     and if job.address is some(address) {
@@ -202,9 +204,11 @@ pub fn Draft.to_job(self, verdicts: [Verdict]) -> Job {
       and every at, verdict in verdicts { verdict is :good(room) and result.rooms[at] == room }
   }
 
-  claim if succeeds { @heads(result) }
+  claim if succeeds { @gives_details_of(result) }
   claim succeeds
-    == (@has_heading() and verdicts.size > 0 and every verdict in verdicts { verdict is :good(_) })
+    == (@has_valid_details()
+      and verdicts.size > 0
+      and every verdict in verdicts { verdict is :good(_) })
 
   var rooms = List<Room>()
   for verdict in verdicts {

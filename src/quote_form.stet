@@ -42,7 +42,7 @@ fn submit(user: MaybeStaff<Text>, request: Request, form: Draft) -> Response {
   claim before quotes.issue(whose, _, job) {
     form.save
       and whose.id == user.caller.id
-      and form.heads(job)
+      and form.gives_details_of(job)
       and job.rooms.size == form.rooms().size
       and any rates.all(_) returned listed {
         every at, typed in form.rooms() { typed.asks_for(job.rooms[at], listed) }
@@ -59,7 +59,7 @@ fn submit(user: MaybeStaff<Text>, request: Request, form: Draft) -> Response {
   claim db.snapshot called
   claim after db.snapshot<List<Rate>>(_, _) returned listed {
     if form.save
-        and form.has_heading()
+        and form.has_valid_details()
         and form.is_up_to_date(listed)
         and form.rooms().size > 0
         and every typed in form.rooms() { typed.is_valid(listed) } {
@@ -182,7 +182,7 @@ fn room_fields(number: Int, room: TypedRoom, price_list: [Rate], shown: Html) ->
     <div>
     <label>Name <input name="name" value="{room.name}" maxlength="200"></label>
     <label>Service <select name="rate"><option value="">Pick one</option>{options}</select></label>
-    <label>Size, walk or corners <textarea name="corners" rows="3">{room.corners}</textarea></label>
+    <label>Size, walk or corners <textarea name="corners" rows="3">{room.shape}</textarea></label>
     </div>
     <div>{shown}</div>
     </fieldset>
