@@ -67,7 +67,13 @@ pub fn from_quote(quote: Quote, price_list: [Rate]) -> Draft {
   }
 }
 
-pub type Verdict = good(Room) | bad(Text) | tangled(Tangle) | not_closed(OpenWalk)
+pub type Verdict =
+  | good(Room)
+  | bad_shape(Text)
+  | tangled(Tangle)
+  | not_closed(OpenWalk)
+  | bad_name
+  | no_service
 
 // An outline whose edges cross or touch, which the form draws with those edges marked.
 pub data Tangle { why: Text, corners: List<Corner>, pair: EdgePair }
@@ -128,7 +134,7 @@ pub fn TypedRoom.judge(self, price_list: [Rate]) -> Verdict {
       return :not_closed(OpenWalk { why: "{e}", path: walk.path })
     }
 
-    return :bad("{e}")
+    return :bad_shape("{e}")
   }
 
   checked = given.outline() catch flaw {
@@ -138,12 +144,11 @@ pub fn TypedRoom.judge(self, price_list: [Rate]) -> Verdict {
       return :tangled(Tangle { why, corners: copy corners, pair })
     }
 
-    return :bad(why)
+    return :bad_shape(why)
   }
 
-  name = as_label(@name) else return :bad("it needs a name, of up to 200 characters")
-  rate = price_list.first_where(rate => @rate.to_int() == rate.id.value)
-    else return :bad("it needs a service from the price list")
+  name = as_label(@name) else return :bad_name
+  rate = price_list.first_where(rate => @rate.to_int() == rate.id.value) else return :no_service
   :good(rate.applied_to(name, checked, given.measured_text()))
 }
 
@@ -169,7 +174,7 @@ pub spec fn Draft.is_up_to_date(self, price_list: [Rate]) -> Bool {
 }
 
 // Returns the changes to the services that its rooms use, including rooms that need mending.
-pub fn Draft.rate_changes(self, price_list: [Rate]) -> List<RateChange> {
+fn Draft.rate_changes(self, price_list: [Rate]) -> List<RateChange> {
   claim result.is_empty() == @is_up_to_date(price_list)
 
   (picked, listed) = (@rooms().map(room => room.rate.to_int()), listed_rates.parse(@listed_rates))
@@ -178,7 +183,8 @@ pub fn Draft.rate_changes(self, price_list: [Rate]) -> List<RateChange> {
     .map(rate => RateChange { rate, was: listed.get(rate.id.value) })
 }
 
-pub data NotReady { why: Text }
+// Why a draft can't be saved yet.
+pub type NotReady = bad_room | no_rooms | bad_customer | bad_discount | bad_address | changed_rates
 
 // A job's details are all that it has besides its rooms.
 pub spec fn Draft.has_valid_details(self) -> Bool {
@@ -198,7 +204,7 @@ pub spec fn Draft.gives_details_of(self, job: Job) -> Bool {
 }
 
 // Returns the job, only if every one of its rooms is good.
-pub fn Draft.to_job(self, verdicts: [Verdict]) -> Job {
+fn Draft.to_job(self, verdicts: [Verdict]) -> Job {
   claim if succeeds {
     result.rooms.size == verdicts.size
       and every at, verdict in verdicts { verdict is :good(room) and result.rooms[at] == room }
@@ -212,22 +218,37 @@ pub fn Draft.to_job(self, verdicts: [Verdict]) -> Job {
 
   var rooms = List<Room>()
   for verdict in verdicts {
-    :good(room) = verdict else fail NotReady { why: "A room below needs mending." }
+    :good(room) = verdict else fail NotReady.bad_room
     rooms.push(room)
   }
 
-  if rooms.is_empty() { fail NotReady { why: "A quote needs at least one room." } }
-  customer = as_label(@customer)
-    else fail NotReady { why: "A quote needs a customer, of up to 200 characters." }
-  discount_percent = discount.read(@discount_percent)
-    else fail NotReady { why: "The discount needs mending." }
+  if rooms.is_empty() { fail NotReady.no_rooms }
+  customer = as_label(@customer) else fail NotReady.bad_customer
+  discount_percent = discount.read(@discount_percent) else fail NotReady.bad_discount
   if @address.is_blank() {
     return Job { customer, address: none, rooms, discount_percent }
   }
 
-  address = as_label(@address)
-    else fail NotReady { why: "An address is one line, of up to 200 characters." }
+  address = as_label(@address) else fail NotReady.bad_address
   Job { customer, address, rooms, discount_percent }
+}
+
+// The form that comes back lists the new rates, so a refusal is the only chance to name the
+// changes. It has them even if something else needs mending first.
+pub data Refusal { why: NotReady, changes: List<RateChange> }
+
+pub type Outcome = only_checked | refused(Refusal) | ready(Job)
+
+// Decides what comes of sending the form.
+pub fn Draft.outcome(self, verdicts: [Verdict], price_list: [Rate]) -> Outcome {
+  claim (result is :ready(_))
+    == (@save and @is_up_to_date(price_list) and @to_job(verdicts) returns _)
+  claim if result is :ready(job) { @to_job(verdicts) returns typed and job == typed }
+
+  if not @save { return :only_checked }
+  changes = @rate_changes(price_list)
+  job = @to_job(verdicts) catch why { return :refused(Refusal { why, changes }) }
+  if changes.is_empty() { :ready(job) } else { :refused(Refusal { why: :changed_rates, changes }) }
 }
 
 fn as_label(typed: Str) -> Label? { Label.of(unicode.trim(typed)) }

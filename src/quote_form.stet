@@ -11,7 +11,8 @@ import server/verbs { Verbs }
 import ./access { Rate }
 import ./amounts { dollars }
 import ./discount
-import ./draft { Draft, RateChange, TypedRoom, Verdict }
+import ./draft { Draft, Refusal, TypedRoom, Verdict }
+import ./form_alerts
 import ./layout
 import ./listed_rates
 import ./pricing { Bill, max_rooms }
@@ -69,30 +70,13 @@ fn submit(user: MaybeStaff<Text>, request: Request, form: Draft) -> Response {
 
   price_list = db.snapshot(tx => rates.all(edit tx))
   verdicts = form.rooms().map(room => room.judge(price_list))
-  if not form.save { return form_page(user, form, verdicts, price_list, none) }
-
-  changes = form.rate_changes(price_list)
-  job = form.to_job(verdicts) catch e {
-    return form_page(user, form, verdicts, price_list, not_saved(changes, e.why))
+  refusal: Refusal? = match form.outcome(verdicts, price_list) {
+    :ready(job) => return http.redirect("/quotes/{issue_once(user, request, job)}")
+    :refused(why) => why
+    :only_checked => none
   }
 
-  if not changes.is_empty() {
-    refusal = not_saved(changes, "Check the prices below, and save again.")
-    return form_page(user, form, verdicts, price_list, refusal)
-  }
-
-  http.redirect("/quotes/{issue_once(user, request, job)}")
-}
-
-// The form that comes back lists the new rates, so this is the only chance to name the changes.
-fn not_saved(changes: [RateChange], what_to_do: Str) -> Text {
-  "Nothing was saved. {changes.map(change => "{in_words(change)} ").join("")}{what_to_do}"
-}
-
-fn in_words(change: RateChange) -> Text {
-  (service, now) = (change.rate.name, dollars(change.rate.cents_per_sq_ft))
-  was = change.was else return "{service} is now {now} per sq ft."
-  "{service} went from {dollars(was)} to {now} per sq ft."
+  form_page(user, form, verdicts, price_list, refusal)
 }
 
 // A double click sends the form twice, and a quote can't be deleted. So the same job at the same
@@ -119,31 +103,20 @@ fn form_page(
   form: Draft,
   verdicts: [Verdict],
   price_list: [Rate],
-  refusal: Text?,
+  refusal: Refusal?,
 ) -> Response {
   rooms = form.rooms()
   percent = discount.read(form.discount_percent)
   bill = percent.map(off => Bill.of_rooms(draft.good_rooms(verdicts), off))
   var sections = List.filled_by(rooms.size, at => {
     line_at = verdicts[..at].count(verdict => verdict is :good(_))
-    room_fields(at + 1, rooms[at], price_list, preview(verdicts[at], bill, line_at))
+    shown: Html = "{preview(verdicts[at], bill, line_at)}{form_alerts.for_room(verdicts[at])}"
+    room_fields(at + 1, rooms[at], price_list, shown)
   })
 
   if rooms.size < max_rooms {
     next = TypedRoom { rate: rooms.last()?.rate else "" }
     sections.push(room_fields(rooms.size + 1, next, price_list, ""))
-  }
-
-  no_rates: Text? = if price_list.is_empty() {
-    "The office hasn't added any rates yet."
-  } else {
-    none
-  }
-
-  bad_discount: Text? = if percent is none {
-    "A discount is a whole number from 0 to 100, such as 10 or 10%."
-  } else {
-    none
   }
 
   layout.signed_in(
@@ -152,7 +125,7 @@ fn form_page(
     "New quote",
     """
       <h1>New quote</h1>
-      {layout.alert(refusal else no_rates)}
+      {form_alerts.at_top(refusal, price_list)}
       <form method="post" action="/quotes">
       <input type="hidden" name="listed_rates" value="{listed_rates.write(price_list)}">
       <div class="row">
@@ -160,7 +133,7 @@ fn form_page(
       <label class="wide">Address <input name="address" value="{form.address}" maxlength="200"></label>
       <label>Discount (% off) <input name="discount_percent" value="{form.discount_percent}" size="6"></label>
       </div>
-      {layout.alert(bad_discount)}
+      {form_alerts.for_discount(form)}
       <p><small>Give each room in one of three ways. A room that's left blank is ignored.<br>
       <b>Its size,</b> across and then up: <code>10'6" x 12'</code>.<br>
       <b>A walk</b> along its walls: <code>right 12', up 10', left 12', down 10'</code>, or
@@ -201,9 +174,9 @@ fn preview(verdict: Verdict, bill: Bill?, line_at: Int) -> Html {
       price: Html = if bill is some(priced) { price_tag(priced, line_at) } else { "" }
       "{sketch.of_room(room.outline.corners)}<p>{amounts.sq_feet(floor)}{price}</p>"
     }
-    :bad(why) => rejection(why)
-    :tangled(tangle) => "{sketch.of_tangle(tangle.corners, tangle.pair)}{rejection(tangle.why)}"
-    :not_closed(walk) => "{sketch.of_open_walk(walk.path)}{rejection(walk.why)}"
+    :tangled(tangle) => sketch.of_tangle(tangle.corners, tangle.pair)
+    :not_closed(walk) => sketch.of_open_walk(walk.path)
+    :bad_shape(_) | :bad_name | :no_service => ""
   }
 }
 
@@ -217,5 +190,3 @@ fn price_tag(bill: Bill, at: Int) -> Html {
 
   ", <b>{dollars(line.price_cents)}</b>{was}"
 }
-
-fn rejection(why: Str) -> Html { layout.alert("This room can't be priced: {why}.") }
