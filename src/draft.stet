@@ -9,7 +9,7 @@ import ./label { Label }
 import ./listed_rates
 import ./outline { EdgePair }
 import ./plan { Fault, Plan }
-import ./pricing { CentsPerSqFt, Room, max_rooms }
+import ./pricing { Bill, CentsPerSqFt, Room, max_rooms }
 import ./quotes { Job, Quote }
 import ./typed_corners
 
@@ -152,8 +152,28 @@ pub fn TypedRoom.judge(self, price_list: [Rate]) -> Verdict {
   :good(rate.applied_to(name, checked, given.measured_text()))
 }
 
-pub fn good_rooms(verdicts: [Verdict]) -> List<Room> {
-  verdicts.filter_map(verdict => if verdict is :good(room) { some(copy room) } else { none })
+// `was_cents` is the room's full price, if the job has a discount.
+pub data Price { cents: Int, was_cents: Int? }
+
+// Returns a price for each verdict that's good, and none at all while the discount can't be read.
+// The good rooms are priced together, as they would be saved, since they share the odd cents.
+pub fn Draft.prices(self, verdicts: [Verdict]) -> List<Price?> {
+  var prices = List<Price?>.filled(verdicts.size, none)
+  percent = discount.read(@discount_percent) else return prices
+
+  var good_rooms = List<Room>(), their_places = List<Int>()
+  for place, verdict in verdicts {
+    :good(room) = verdict else continue
+    good_rooms.push(room)
+    their_places.push(place)
+  }
+
+  bill = Bill.of_rooms(good_rooms, percent)
+  for at, line in bill.lines {
+    prices[their_places[at]] = Price { cents: line.price_cents, was_cents: bill.was_cents(line) }
+  }
+
+  prices
 }
 
 // A service that no longer costs what the form listed. `was` is none if the form didn't list it.

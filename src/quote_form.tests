@@ -8,6 +8,7 @@ import ./main {
   Offer, offers, ten_off, browser_of, hired, logged_in, measured_json, measured_rooms, new_rate,
   post_quote, rejected_measurements, room_json, with_server,
 }
+import ./amounts { dollars }
 import ./printed_quote { expect_printed }
 import ./typed_corners
 
