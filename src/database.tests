@@ -2,12 +2,14 @@
 import sql
 import server/scenarios { wait }
 import server/test_db
-import ./main { bedroom, hired, l_shape, logged_in, new_rate, post_quote, room_json, with_server }
+import ./main {
+  bedroom, hired, l_shape, logged_in, new_rate, post_quote, room_json, server_settings, with_server,
+}
 
 with scenarios
 
 // Sends the statements in one transaction, and returns the database's complaint, if it has one.
-fn complaint(statements: [sql.Statement]) -> Text? {
+pub fn complaint(statements: [sql.Statement]) -> Text? {
   with db.Pool = db.new_pool(), db.Db = test_db.of_scene() {
     db.transaction(tx => {
       for statement in statements { tx.execute(statement) }
@@ -35,6 +37,28 @@ fn with_quote(scene: fn()) {
     printed = ann.get("/quotes/1")
     scene()
     expect ann.get("/api/quotes/1").body == made.body and ann.get("/quotes/1").body == printed.body
+  })
+}
+
+test "the database itself refuses a write that changes a quote or upsets its total" {
+  with_quote(() => {
+    expect breaks("quote_is_final", ["update quote set customer = 'Jones'"])
+    expect breaks("quote_line_is_final", ["update quote_line set name = 'Attic'"])
+    expect breaks("quote_line_is_final", ["update quote_line set measured = '1ft x 1ft'"])
+    expect breaks("quote_adds_up", ["delete from quote_line where position = 2"])
+    expect breaks("quote_line_comes_with_its_quote", [
+      """
+        insert into quote_line
+        select quote_id, 4, name, outline, half_sq_inches, service, cents_per_sq_ft, price_cents
+        from quote_line where position = 1
+        """,
+    ])
+    expect breaks("quote_adds_up", [
+      """
+        insert into quote (estimator_id, estimator, customer, customer_key, date, total_cents)
+        select estimator_id, estimator, customer, customer_key, date, total_cents from quote
+        """,
+    ])
   })
 }
 
@@ -181,21 +205,36 @@ test "a new quote's total has to be its full price less its discount, to the nea
   })
 }
 
-test "a quote from before these rules is kept, and they cover it" {
-  first_release = Migrations.steps[..9]
+// ## Older builds
+
+// Each had this many of the migrations. The first release ended with quote_line_is_final, and the
+// last build without search keys with quote_is_discounted_right.
+pub table OlderBuild | migrations: Size {
+  first_release      | 9
+  before_search_keys | 19
+}
+
+// Starts today's server on that build's database, in which Ann, whose id is m1, saved a quote of
+// $0.18 for each customer.
+pub fn with_upgrade_from(build: OlderBuild, customers: [Str], scene: fn()) {
   old_rows: [Sql] = [
     "insert into st_member (id, name, login_name, stamp) values ('m1', 'ann', 'ann', '')",
     """
       with heading as (
         insert into quote (estimator_id, estimator, customer, customer_key, date, total_cents)
-        values ('m1', 'ann', 'Smith', 'smith', '2027-01-04', 18) returning id)
+        select 'm1', 'ann', name, lower(name), '2027-01-04', 18
+        from unnest({customers}::text[]) name returning id)
       insert into quote_line
       select id, 1, 'Nook', '\{"corners":[\{"x":0,"y":0},\{"x":12,"y":0},\{"x":0,"y":12}]}', 144, 'Steam', 35, 18
       from heading
       """,
   ]
-  settings: [Str] = ["ADMIN_NAME=admin", "ADMIN_PASSWORD=admin-password"]
-  test_db.run(main.main, first_release, settings: settings, inserts: old_rows, () => {
+  steps = Migrations.steps[..build.migrations]
+  test_db.run(main.main, steps, settings: server_settings, inserts: old_rows, scene)
+}
+
+test "a quote from before these rules is kept, and they cover it" {
+  with_upgrade_from(:first_release, ["Smith"], () => {
     expect logged_in("admin").get("/api/quotes/1").int_at("rooms.0.price_cents") == 18
     expect not logged_in("admin").get("/api/quotes/1").contains("measured")
     for (field, value) in [

@@ -5,14 +5,15 @@ import server/db { Schema }
 import server/scenarios { BrowserClient, Reply, TestClient, anonymous, as_user }
 import server/test_db
 
+pub const server_settings: [Str] = [
+  "ADMIN_NAME=admin",
+  "ADMIN_PASSWORD=admin-password",
+  "FIRM_NAME=Spotless & Co",
+  "TZ=PST8",
+]
+
 pub fn with_server(scene: fn()) {
-  settings: [Str] = [
-    "ADMIN_NAME=admin",
-    "ADMIN_PASSWORD=admin-password",
-    "FIRM_NAME=Spotless & Co",
-    "TZ=PST8",
-  ]
-  test_db.run(main, database.Migrations.steps, settings: settings, scene)
+  test_db.run(main, database.Migrations.steps, settings: server_settings, scene)
 }
 
 pub fn try_login(name: Str, password: Str) -> Reply {

@@ -1,7 +1,6 @@
 import json
 import random
 import tasks
-import server/db
 import server/scenarios { Reply, TestClient, kill, start }
 import server/test_db
 import ./main {
@@ -15,35 +14,6 @@ with scenarios
 fn two_rooms() -> List<Text> {
   steam = new_rate("Steam", 35)
   [room_json("Bedroom", steam, bedroom), room_json("Lounge", steam, l_shape)]
-}
-
-fn is_refused(statement: sql.Statement) -> Bool {
-  with db.Pool = db.new_pool(), db.Db = test_db.of_scene() {
-    db.transaction(tx => tx.execute(statement)) catch e { return e.detail().contains("quote_") }
-  }
-
-  false
-}
-
-test "the database itself refuses a write that changes a quote or upsets its total" {
-  with_server(() => {
-    ann = hired("ann")
-    made = post_quote(ann, "Smith", two_rooms())
-    expect is_refused("update quote set customer = 'Jones'")
-    expect is_refused("update quote_line set name = 'Attic'")
-    expect is_refused("update quote_line set measured = '1ft x 1ft'")
-    expect is_refused("delete from quote_line where position = 2")
-    expect is_refused("""
-      insert into quote_line
-      select quote_id, 3, name, outline, half_sq_inches, service, cents_per_sq_ft, price_cents
-      from quote_line where position = 1
-      """)
-    expect is_refused("""
-      insert into quote (estimator_id, estimator, customer, customer_key, date, total_cents)
-      select estimator_id, estimator, customer, customer_key, date, total_cents from quote
-      """)
-    expect ann.get("/api/quotes/{made.int_at("id")}").body == made.body
-  })
 }
 
 test "a request that's sent again after a lost reply or a crash makes one whole quote" {

@@ -1,11 +1,10 @@
 import error
 import random
-import server/db
+import unicode
 import server/scenarios { Reply, TestClient, day, wait }
-import server/test_db
 import ./main { bedroom, hired, l_shape, logged_in, new_rate, post_quote, room_json, with_server }
 import ./amounts { dollars }
-import ./database
+import ./database { complaint, with_upgrade_from }
 
 with scenarios
 
@@ -131,42 +130,23 @@ test "a space at the end of part of a name counts" {
 
 test "a name is found however its marks and spaces were typed, in old quotes and in new" {
   names: [Str] = ["O’Brien", "O'Brien", "José Ruiz", "Ann  Lee", "YILMAZ"]
-  old_rows: [Sql] = [
-    "insert into st_member (id, name, login_name, stamp) values ('m1', 'ann', 'ann', '')",
-    """
-      with heading as (
-        insert into quote (estimator_id, estimator, customer, customer_key, date, total_cents)
-        select 'm1', 'ann', name, lower(name), '2027-01-04', 18
-        from unnest(array['O’Brien', 'O''Brien', 'José Ruiz', 'Ann  Lee', 'YILMAZ']) name returning id)
-      insert into quote_line
-      select id, 1, 'Nook', '\{"corners":[\{"x":0,"y":0},\{"x":12,"y":0},\{"x":0,"y":12}]}', 144, 'Steam', 35, 18
-      from heading
-      """,
-  ]
-  settings: [Str] = ["ADMIN_NAME=admin", "ADMIN_PASSWORD=admin-password"]
-  test_db.run(
-    main.main,
-    database.Migrations.steps[..19],
-    settings: settings,
-    inserts: old_rows,
-    () => {
-      _ = logged_in("admin").put("/api/people/m1/password", `{"password":"ann-password"}`)
-      (ann, bob, rate) = (logged_in("ann"), hired("bob"), new_rate("Steam", 144))
-      for name in names { quote_for(ann, name, rate, 9, 9) }
-      for (filter, found) in [
-        (`customer contains "o'brien"`, names[..2]),
-        (`customer contains "o’brien"`, names[..2]),
-        (`customer contains "jose"`, names[2..3]),
-        (`customer = "ann lee"`, names[3..4]),
-        (`customer = "Yılmaz"`, names[4..]),
-        (`estimator = "Ann"`, names),
-        (`customer != "o'brien"`, names[2..]),
-      ] {
-        expect customers(ask(ann, filter, "&sort=id")) == "{found.join(" ")} {found.join(" ")}"
-        expect customers(ask(bob, filter)) == ""
-      }
-    },
-  )
+  with_upgrade_from(:before_search_keys, names, () => {
+    _ = logged_in("admin").put("/api/people/m1/password", `{"password":"ann-password"}`)
+    (ann, bob, rate) = (logged_in("ann"), hired("bob"), new_rate("Steam", 144))
+    for name in names { quote_for(ann, name, rate, 9, 9) }
+    for (filter, found) in [
+      (`customer contains "o'brien"`, names[..2]),
+      (`customer contains "o’brien"`, names[..2]),
+      (`customer contains "jose"`, names[2..3]),
+      (`customer = "ann lee"`, names[3..4]),
+      (`customer = "Yılmaz"`, names[4..]),
+      (`estimator = "Ann"`, names),
+      (`customer != "o'brien"`, names[2..]),
+    ] {
+      expect customers(ask(ann, filter, "&sort=id")) == "{found.join(" ")} {found.join(" ")}"
+      expect customers(ask(bob, filter)) == ""
+    }
+  })
 }
 
 test "names are sorted and found by their plain letters" {
@@ -232,8 +212,8 @@ fn drawn_value(edit rng: random.Rng) -> Spelled {
 
 // Copies the first quote under another heading, as a build from before this rule would save it.
 fn save_as_older_build(customer: Str, address: Str, estimator: Str) {
-  with db.Pool = db.new_pool(), db.Db = test_db.of_scene() {
-    db.transaction(tx => tx.execute("""
+  expect complaint([
+    """
       with heading as (
         insert into quote (estimator_id, estimator, customer, customer_key, address, date, total_cents)
         select estimator_id, {estimator}, {customer}, {unicode.name_key(customer)}, {address}, date, total_cents
@@ -241,8 +221,8 @@ fn save_as_older_build(customer: Str, address: Str, estimator: Str) {
       insert into quote_line
       select id, position, name, outline, half_sq_inches, service, cents_per_sq_ft, price_cents
       from heading, quote_line where quote_id = 1
-      """))
-  }
+      """,
+  ]) is none
 }
 
 test "each comparison of each text ignores only how it was typed, whichever build saved it" {
