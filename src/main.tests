@@ -41,10 +41,21 @@ pub fn browser_of(name: Str) -> BrowserClient {
   browser
 }
 
+fn rate_json(name: Str, cents_per_sq_ft: Int) -> Text {
+  json.object().put("name", name).put("cents_per_sq_ft", cents_per_sq_ft).finish()
+}
+
 // Adds a rate to the price list, and returns its id.
 pub fn new_rate(name: Str, cents_per_sq_ft: Int) -> Int {
-  body = json.object().put("name", name).put("cents_per_sq_ft", cents_per_sq_ft).finish()
-  logged_in("admin").post("/api/rates", body).int_at("id")
+  logged_in("admin").post("/api/rates", rate_json(name, cents_per_sq_ft)).int_at("id")
+}
+
+pub fn try_setting_rate(staff: TestClient, id: Int, name: Str, cents_per_sq_ft: Int) -> Reply {
+  staff.put("/api/rates/{id}", rate_json(name, cents_per_sq_ft))
+}
+
+pub fn set_rate(id: Int, name: Str, cents_per_sq_ft: Int) {
+  expect try_setting_rate(logged_in("admin"), id, name, cents_per_sq_ft).status() == 200
 }
 
 // 10 by 12 feet.

@@ -3,7 +3,7 @@ import server/scenarios { anonymous, wait }
 import server/test_db
 import ./main {
   bedroom, bow_tie, hired, l_shape, logged_in, measured_json, measured_rooms, new_rate, offers,
-  post_quote, rejected_measurements, room_json, ten_off, with_server,
+  post_quote, rejected_measurements, room_json, set_rate, ten_off, with_server,
 }
 import ./typed_corners
 
@@ -70,7 +70,7 @@ test "a quote stays the same when its rate is changed or deleted" {
   with_server(() => {
     (ann, admin, steam) = (hired("ann"), logged_in("admin"), new_rate("Steam", 35))
     made = post_quote(ann, "Smith", [room_json("Den", steam, bedroom)])
-    expect admin.put("/api/rates/{steam}", `{"name":"Hot","cents_per_sq_ft":99}`).status() == 200
+    set_rate(steam, "Hot", 99)
     expect post_quote(ann, "Smith", [room_json("Den", steam, bedroom)]).int_at("total_cents")
       == 11_880
     expect admin.delete("/api/rates/{steam}").status() == 204

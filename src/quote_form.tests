@@ -6,7 +6,7 @@ import server/scenarios { kill, start, wait }
 import server/test_db
 import ./main {
   Offer, offers, ten_off, browser_of, hired, logged_in, measured_json, measured_rooms, new_rate,
-  post_quote, rejected_measurements, room_json, with_server,
+  post_quote, rejected_measurements, room_json, set_rate, try_setting_rate, with_server,
 }
 import ./amounts { dollars }
 import ./printed_quote { expect_printed }
@@ -132,7 +132,7 @@ test "a form with something missing says what, and saves nothing" {
 test "a copy starts from a quote's rooms, at today's rates" {
   with_ann(ann => {
     _ = ann.post("/quotes", "customer=Smith&{bedroom}&{save}")
-    _ = logged_in("admin").put("/api/rates/1", `{"name":"Steam","cents_per_sq_ft":50}`)
+    set_rate(1, "Steam", 50)
     copied = ann.get("/quotes/1/copy")
     expect copied.contains(`value="Smith"`) and copied.contains("<b>$60.00")
     _ = logged_in("admin").delete("/api/rates/1")
@@ -161,7 +161,7 @@ test "a double click saves one quote, but a change or a later try saves another"
 
     _ = bob.post("/quotes", form, :form)
     _ = ann.post("/quotes", form.replace("144", "145"), :form)
-    _ = logged_in("admin").put("/api/rates/1", `{"name":"Steam","cents_per_sq_ft":50}`)
+    set_rate(1, "Steam", 50)
     at_new_rate = form.replace("1:35", "1:50")
     _ = ann.post("/quotes", at_new_rate, :form)
     wait(2m)
@@ -450,11 +450,6 @@ test "after a restart, a discounted quote is found by its total, and copied with
 
 // ## Rates that change under an open form
 
-fn set_rate(id: Int, name: Str, cents_per_sq_ft: Int) {
-  body = json.object().put("name", name).put("cents_per_sq_ft", cents_per_sq_ft).finish()
-  expect logged_in("admin").put("/api/rates/{id}", body).status() == 200
-}
-
 // What a browser would send from a new form, once Smith's job is typed into it.
 fn filled_in(page: Str, rooms: Str) -> Text {
   as_sent(page).replace("customer=&address=", "customer=Smith&address=1+Elm").replace(blank, rooms)
@@ -605,10 +600,7 @@ test "a Save that races a change of rate is at the rate that was shown, or isn't
   with_server(() => {
     (ann, admin, _) = (hired("ann"), logged_in("admin"), new_rate("Steam", 35))
     statuses = tasks.map_index(5, i => {
-      if i == 2 {
-        return admin.put("/api/rates/1", `{"name":"Steam","cents_per_sq_ft":50}`).status()
-      }
-
+      if i == 2 { return try_setting_rate(admin, 1, "Steam", 50).status() }
       ann.post("/quotes", "customer=Job{i}&{bedroom}&{save}", :form).status()
     })
 

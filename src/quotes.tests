@@ -1,10 +1,10 @@
-import json
 import random
 import tasks
 import server/scenarios { Reply, TestClient, kill, start }
 import server/test_db
 import ./main {
-  bedroom, hired, l_shape, logged_in, measured_json, new_rate, post_quote, room_json, with_server,
+  bedroom, hired, l_shape, measured_json, new_rate, post_quote, room_json, set_rate,
+  try_setting_rate, with_server,
 }
 import ./printed_quote { printed_amounts }
 import ./quote_form { checked_amounts, listed_in }
@@ -35,7 +35,7 @@ test "estimators who quote while a rate changes each get a whole quote at one ra
     (people, rooms) = ([hired("ann"), hired("bob"), hired("olga", "office")], two_rooms())
     replies = tasks.map_index(3, i => {
       if i < 2 { return post_quote(people[i], "Customer {i}", rooms) }
-      people[i].put("/api/rates/1", `{"name":"Steam","cents_per_sq_ft":50}`)
+      try_setting_rate(people[i], 1, "Steam", 50)
     })
 
     expect replies[2].status() == 200
@@ -159,7 +159,7 @@ fn send_both_ways(
 test "the API and the form agree with a plain model, and no quote changes afterward" {
   (has_walks, has_discounts) = (each(false, true), each(false, true))
   with_server(() => {
-    (ann, admin) = (hired("ann"), logged_in("admin"))
+    ann = hired("ann")
 
     // The price list is in order of name, which isn't the order of the ids.
     services: [Str] = ["Steam", "Dry", "Foam"]
@@ -197,8 +197,7 @@ test "the API and the form agree with a plain model, and no quote changes afterw
 
       changed = rng.below(3)
       rates[changed] = rng.below(500)
-      rate = json.object().put("name", services[changed]).put("cents_per_sq_ft", rates[changed])
-      expect admin.put("/api/rates/{changed + 1}", rate.finish()).status() == 200
+      set_rate(changed + 1, services[changed], rates[changed])
     }
 
     expect rejected >= 15 and printed.size >= 30

@@ -1,5 +1,5 @@
 import server/scenarios { anonymous }
-import ./main { hired, new_rate, with_server }
+import ./main { hired, new_rate, try_setting_rate, with_server }
 
 with scenarios
 
@@ -13,15 +13,14 @@ test "the price list starts empty, and is only for those who are signed in" {
 test "the office keeps the price list, and estimators only read it" {
   with_server(() => {
     (ann, olga, id) = (hired("ann"), hired("olga", "office"), new_rate("Steam", 35))
-    body = `{"name":"Steam","cents_per_sq_ft":40}`
-    expect ann.post("/api/rates", body).status() == 403
-    expect ann.put("/api/rates/{id}", body).status() == 403
+    expect ann.post("/api/rates", `{"name":"Steam","cents_per_sq_ft":40}`).status() == 403
+    expect try_setting_rate(ann, id, "Steam", 40).status() == 403
     expect ann.delete("/api/rates/{id}").status() == 403
 
-    expect olga.put("/api/rates/{id}", body).status() == 200
+    expect try_setting_rate(olga, id, "Steam", 40).status() == 200
     expect ann.get("/api/rates").int_at("items.0.cents_per_sq_ft") == 40
     expect olga.delete("/api/rates/{id}").status() == 204
-    expect olga.put("/api/rates/{id}", body).status() == 404
+    expect try_setting_rate(olga, id, "Steam", 40).status() == 404
   })
 }
 
