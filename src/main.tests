@@ -130,6 +130,13 @@ pub fn post_quote(
   estimator.post("/api/quotes", "\{{heading},\"rooms\":[{rooms.join(",")}]}")
 }
 
+// The dollar amounts that come straight after this tag, in cents, and in order down the page.
+pub fn amounts_after(tag: Str, page: Str) -> List<Int> {
+  page.split_text("{tag}$").list()[1..].map(rest => {
+    rest.cut('<').0.replace(",", "").replace(".", "").to_int() else panic("that's an amount")
+  })
+}
+
 // A job of rooms that are given by their sizes, at rate 1, and what it costs at 35 cents.
 pub data Offer {
   sizes: List<Text>,

@@ -2,19 +2,14 @@ import random
 import server/scenarios
 import ./area { corners_at }
 import ./main {
-  Offer, bedroom, hired, l_shape, measured_json, new_rate, offers, post_quote, ten_off, room_json,
-  with_server,
+  Offer, amounts_after, bedroom, hired, l_shape, measured_json, new_rate, offers, post_quote,
+  ten_off, room_json, with_server,
 }
 
 with scenarios
 
 // The amounts in the price column, in cents, as a customer would read them down the page.
-pub fn printed_amounts(html: Str) -> List<Int> {
-  cells = html.split_text(`<td class="number">$`).list()
-  cells[1..].map(cell => {
-    cell.cut('<').0.replace(",", "").replace(".", "").to_int() else panic("that's an amount")
-  })
-}
+pub fn printed_amounts(html: Str) -> List<Int> { amounts_after(`<td class="number">`, html) }
 
 test "the printed quote has a sketch, an area and a price for each room" {
   with_server(() => {

@@ -5,8 +5,9 @@ import tasks
 import server/scenarios { kill, start, wait }
 import server/test_db
 import ./main {
-  Offer, offers, ten_off, browser_of, hired, logged_in, measured_json, measured_rooms, new_rate,
-  post_quote, rejected_measurements, room_json, set_rate, try_setting_rate, with_server,
+  Offer, amounts_after, bedroom, bow_tie, browser_of, hired, logged_in, measured_json,
+  measured_rooms, new_rate, offers, post_quote, rejected_measurements, room_json, set_rate, ten_off,
+  try_setting_rate, with_server,
 }
 import ./amounts { dollars }
 import ./printed_quote { expect_printed }
@@ -14,9 +15,14 @@ import ./typed_corners
 
 with scenarios
 
-const bedroom: Str = "name=Bedroom&rate=1&corners=0,0+120,0+120,144+0,144"
-const bow_tie: Str = "name=Den&rate=1&corners=0,0+120,144+120,0+0,144"
-const blank: Str = "name=&rate=&corners="
+// What a form sends for a room that's given by its corners, at rate 1.
+fn room_fields(name: Str, points: [(Int, Int)]) -> Text {
+  "name={name}&rate=1&corners={points.map(((x, y)) => "{x},{y}").join("+")}"
+}
+
+const bedroom_fields: Text = room_fields("Bedroom", bedroom)
+const bow_tie_fields: Text = room_fields("Den", bow_tie)
+const blank_fields: Str = "name=&rate=&corners="
 
 // Save, on a form that listed the first two services at 35 cents.
 const save: Str = "save=true&listed_rates=1:35+2:35"
@@ -33,11 +39,14 @@ fn with_ann(scene: fn(edit scenarios.BrowserClient)) {
 test "an estimator checks their rooms, and then saves the quote" {
   with_ann(ann => {
     expect ann.get("/quotes/new").contains("Steam, $0.35 per sq ft")
-    checked = ann.post("/quotes", "customer=Smith&address=&{blank}&{bedroom}")
+    checked = ann.post("/quotes", "customer=Smith&address=&{blank_fields}&{bedroom_fields}")
     expect checked.contains("120.00 sq ft, <b>$42.00") and checked.body.count("<fieldset") == 2
     expect test_db.rows("select id from quote").is_empty()
 
-    saved = ann.post("/quotes", "customer=Smith&address=&{bedroom}&{blank}&{bedroom}&{save}")
+    saved = ann.post(
+      "/quotes",
+      "customer=Smith&address=&{bedroom_fields}&{blank_fields}&{bedroom_fields}&{save}",
+    )
     expect ann.path == "/quotes/1" and saved.contains("$84.00") and not saved.contains("Address")
   })
 }
@@ -95,7 +104,7 @@ test "the form drops the spaces around a name or an address, and the API keeps t
 
 test "a crossed outline comes back with its two edges named and marked, and no price" {
   with_ann(ann => {
-    refused = ann.post("/quotes", "customer=Smith&{bedroom}&{bow_tie}&{save}")
+    refused = ann.post("/quotes", "customer=Smith&{bedroom_fields}&{bow_tie_fields}&{save}")
     expect refused.status() == 422
     expect refused.contains(
       "edge 1 from (0, 0) to (120, 144) crosses edge 3 from (120, 0) to (0, 144)"
@@ -124,14 +133,14 @@ test "a form with something missing says what, and saves nothing" {
       expect refused.status() == 422 and refused.contains(words)
     }
 
-    expect ann.post("/quotes", "customer=Smith&name=Den&{bedroom}&{save}").status() == 400
+    expect ann.post("/quotes", "customer=Smith&name=Den&{bedroom_fields}&{save}").status() == 400
     expect test_db.rows("select id from quote").is_empty()
   })
 }
 
 test "a copy starts from a quote's rooms, at today's rates" {
   with_ann(ann => {
-    _ = ann.post("/quotes", "customer=Smith&{bedroom}&{save}")
+    _ = ann.post("/quotes", "customer=Smith&{bedroom_fields}&{save}")
     set_rate(1, "Steam", 50)
     copied = ann.get("/quotes/1/copy")
     expect copied.contains(`value="Smith"`) and copied.contains("<b>$60.00")
@@ -154,7 +163,7 @@ test "a renamed service keeps its old name on a quote, and has to be picked agai
 test "a double click saves one quote, but a change or a later try saves another" {
   with_server(() => {
     (ann, bob, _) = (hired("ann"), hired("bob"), new_rate("Steam", 35))
-    form = "customer=Smith&{bedroom}&{save}"
+    form = "customer=Smith&{bedroom_fields}&{save}"
     places = tasks.map_index(3, _ => ann.post("/quotes", form, :form).header("location"))
     expect places.all(place => place == places[0])
       and test_db.rows("select id from quote").size == 1
@@ -174,7 +183,7 @@ test "a double click saves one quote, but a change or a later try saves another"
 test "a form that differs in any one field isn't taken for a double click" {
   with_ann(ann => {
     expect new_rate("Dry", 35) == 2
-    form = "customer=Smith&address=Flat+1&{bedroom}&{save}"
+    form = "customer=Smith&address=Flat+1&{bedroom_fields}&{save}"
     _ = ann.post("/quotes", form)
     for at, (field, changed) in [
       ("Smith", "Jones"),
@@ -236,8 +245,7 @@ test "a job is the same after it's checked, and after it's copied" {
     // The price list is in order of name, so these are listed before and after Steam.
     expect new_rate("Dry", 50) == 2 and new_rate("Wet", 70) == 3
     (heading, hall) = ("customer=O'Hara+%26+%22Co%22&address=Flat+%3C1%3E", "0,0+90,0+90,9+0,40")
-    form =
-      "{heading}&{bedroom}&name=Hall&rate=2&corners={hall}&name=Nook&rate=3&corners=0,0+9,0+0,9"
+    form = "{heading}&{bedroom_fields}&name=Hall&rate=2&corners={hall}&name=Nook&rate=3&corners=0,0+9,0+0,9"
     _ = ann.post("/quotes", "{form}&save=true&listed_rates=1:35+2:50+3:70")
     typed = ann.get("/api/quotes/1").body
     for at, page in [ann.post("/quotes", form), ann.get("/quotes/1/copy")] {
@@ -324,7 +332,7 @@ test "a job may mix all three kinds, and its copy has their texts after a restar
     rooms: List<Text> = [
       measured_json("Den", 1, texts[0]),
       measured_json("Den", 1, texts[1]),
-      room_json("Den", 1, main.bedroom),
+      room_json("Den", 1, bedroom),
     ]
     expect ann.post("/quotes", "{form}&{den(open)}").status() == 422
     expect post_quote(api, "Smith", rooms + [measured_json("Den", 1, open)]).status() == 422
@@ -363,9 +371,7 @@ fn discount_box(page: Str) -> Text? {
 }
 
 // The price beside each room that has one, in cents.
-pub fn checked_amounts(page: Str) -> List<Int> {
-  printed_quote.printed_amounts(page.replace("<b>$", `<td class="number">$`))
-}
+pub fn checked_amounts(page: Str) -> List<Int> { amounts_after("<b>", page) }
 
 test "a discount is checked, saved and printed, with or without its %" {
   with_ann(ann => {
@@ -417,7 +423,7 @@ test "a discount that can't be read comes back as it was typed, with no prices" 
 
 test "the rooms after a rejected one still show their own discounted prices" {
   with_ann(ann => {
-    form = "discount_percent=10&{bow_tie}&{bedroom}&{bow_tie}&{blank}&{den(`10'6" x 12'`)}"
+    form = "discount_percent=10&{bow_tie_fields}&{bedroom_fields}&{bow_tie_fields}&{blank_fields}&{den(`10'6" x 12'`)}"
     expect checked_amounts(ann.post("/quotes", form).body) == [3780, 3969]
   })
 }
@@ -452,7 +458,9 @@ test "after a restart, a discounted quote is found by its total, and copied with
 
 // What a browser would send from a new form, once Smith's job is typed into it.
 fn filled_in(page: Str, rooms: Str) -> Text {
-  as_sent(page).replace("customer=&address=", "customer=Smith&address=1+Elm").replace(blank, rooms)
+  as_sent(page)
+    .replace("customer=&address=", "customer=Smith&address=1+Elm")
+    .replace(blank_fields, rooms)
 }
 
 test "Save brings the form back if a room's rate has changed since it was checked" {
@@ -525,7 +533,7 @@ test "a changed rate is named even if its room needs mending, but not for a blan
   with_ann(ann => {
     expect new_rate("Dry", 50) == 2
     set_rate(1, "Steam", 50)
-    back = ann.post("/quotes", "customer=Smith&{bow_tie}&name=&rate=2&corners=&{save}")
+    back = ann.post("/quotes", "customer=Smith&{bow_tie_fields}&name=&rate=2&corners=&{save}")
     expect back.contains("Steam went from $0.35 to $0.50 per sq ft. A room below needs mending.")
     expect not back.contains("Dry went")
   })
@@ -535,7 +543,7 @@ test "a changed rate is named even if its room needs mending, but not for a blan
 test "a form that doesn't say what it listed comes back before it's saved" {
   with_ann(ann => {
     listed = each("", "&listed_rates=2:35", "&listed_rates=1:-35")
-    back = ann.post("/quotes", "customer=Smith&{bedroom}&save=true{listed}")
+    back = ann.post("/quotes", "customer=Smith&{bedroom_fields}&save=true{listed}")
     expect back.status() == 422 and back.contains("Steam is now $0.35 per sq ft.")
     expect test_db.rows("select id from quote").is_empty()
     expect ann.post("/quotes", "{as_sent(back.body)}&save=true").contains("$42.00")
@@ -601,7 +609,7 @@ test "a Save that races a change of rate is at the rate that was shown, or isn't
     (ann, admin, _) = (hired("ann"), logged_in("admin"), new_rate("Steam", 35))
     statuses = tasks.map_index(5, i => {
       if i == 2 { return try_setting_rate(admin, 1, "Steam", 50).status() }
-      ann.post("/quotes", "customer=Job{i}&{bedroom}&{save}", :form).status()
+      ann.post("/quotes", "customer=Job{i}&{bedroom_fields}&{save}", :form).status()
     })
 
     saved = statuses.count(status => status == 303)

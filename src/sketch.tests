@@ -28,15 +28,6 @@ test "an open walk is drawn to its end, and its gap isn't drawn as a wall" {
 
 type Step = Int where 1 <= it <= 1_000
 
-// The labels in a sketch, in order, as (x, words).
-fn labels(svg: Str) -> List<(F64, Text)> {
-  svg.split_text(`<text x="`).list()[1..].map(tag => {
-    x = tag.cut('"').0.to_float() else panic("that's a number")
-    words = tag.cut('>').1 else panic("the tag ends")
-    (x, copy words.cut('<').0)
-  })
-}
-
 // Neither side is under a fifth of the other, so each wall is drawn long enough for a label.
 test "each wall of a room is labeled with its own length" (
   left: i16,
@@ -48,13 +39,13 @@ test "each wall of a room is labeled with its own length" (
   (wide, high) = (size + size * a / 64, size + size * b / 64)
   room =
     corners_at([(left, low), (left + wide, low), (left + wide, low + high), (left, low + high)])
-  found = labels(of_room(room).into_text())
+  (_, found) = read_back(of_room(room).into_text())
   lengths = [wide, high, wide, high].map(inches => {
     amounts.wall_length(Edge { from: Corner { x: 0, y: 0 }, to: Corner { x: inches, y: 0 } })
   })
 
-  expect found.map(label => label.1) == lengths
-  expect found[3].0 < found[0].0 < found[1].0
+  expect found.map(label => label.words) == lengths
+  expect found[3].x < found[0].x < found[1].x
 }
 
 // ## Which wall a length is beside
@@ -121,8 +112,8 @@ fn sides(corners: [Corner]) -> List<Edge> {
   List.filled_by(corners.size, at => outline.edge_at(corners, at))
 }
 
-// A length, and the corners of its ink in a common font.
-data Printed { words: Text, low: Corner, high: Corner }
+// A length, the x that it's anchored at, and the corners of its ink in a common font.
+data Printed { words: Text, x: Int, low: Corner, high: Corner }
 
 fn Printed.corners(self) -> List<Corner> {
   [@low, point(@high.x, @low.y), @high, point(@low.x, @high.y)]
@@ -144,7 +135,7 @@ fn read_back(svg: Str) -> (List<Edge>, List<Printed>) {
       else => x - wide
     }
 
-    Printed { words, low: point(left, y - 700), high: point(left + wide, y) }
+    Printed { words, x, low: point(left, y - 700), high: point(left + wide, y) }
   })
 
   (sides(corners), lengths)
