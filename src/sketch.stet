@@ -3,7 +3,7 @@ import markup
 import ./amounts
 import ./area { Corner }
 import ./edges { Edge }
-import ./length_spots { Point, Side, Spot, Wall }
+import ./length_spots { Length, PictureSize, Point }
 import ./outline { EdgePair }
 
 // The picture's size, and the room that's left around the outline for the walls' lengths.
@@ -11,9 +11,6 @@ const width = 280.0
 const height = 190.0
 const margin_x = 44.0
 const margin_y = 20.0
-
-// A wall that's drawn shorter than this has no room for its length.
-const min_labeled = 18.0
 
 // Where corners go in the picture: centered, and at one scale both ways.
 type Frame { middle_x: F64, middle_y: F64, scale: F64 }
@@ -56,45 +53,20 @@ fn Frame.points(self, corners: [Corner]) -> Text {
 // A room, with each wall's length beside it.
 pub fn of_room(corners: [Corner]) -> Html {
   frame = Frame.around(corners)
-  picture(frame, corners, lengths(frame, corners))
+  lengths = length_spots.choose(
+    corners.map(corner => frame.place(corner)),
+    area.is_clockwise(corners),
+    PictureSize { width, height },
+    at => amounts.wall_length(outline.edge_at(corners, at)),
+  )
+
+  picture(frame, corners, lengths.map(text))
 }
 
-// Each goes at the middle of its wall, or else toward an end, and outside the room, or else inside.
-// One that fits in none of those places is left out.
-fn lengths(frame: Frame, corners: [Corner]) -> List<Html> {
-  real_walls = List.filled_by(corners.size, at => outline.edge_at(corners, at))
-  walls = real_walls.map(wall => Wall(frame.place(wall.from), frame.place(wall.to)))
-
-  // The outside is on the left of someone who walks the room clockwise.
-  (outside, inside): (Side, Side) = if area.is_clockwise(corners) {
-    (:left, :right)
-  } else {
-    (:right, :left)
-  }
-
-  places = [0.5, 0.2, 0.8].flat_map(share => [(share, outside), (share, inside)])
-  var taken = List<Spot>(), texts = List<Html>()
-  for at, wall in walls {
-    if wall.length < min_labeled { continue }
-    words = amounts.wall_length(real_walls[at])
-    for (share, side) in places {
-      spot = Spot.beside(wall, share, side, words)
-      if spot.is_within(width, height)
-          and taken.all(other => spot.is_apart_from(other))
-          and spot.belongs_to(walls, at) {
-        texts.push(text(spot, words))
-        taken.push(spot)
-        break
-      }
-    }
-  }
-
-  texts
-}
-
-fn text(spot: Spot, words: Str) -> Html {
+fn text(length: Length) -> Html {
+  Point { x, y } = length.spot.at
   """
-    <text x="{spot.at.x.to_fixed(1)}" y="{spot.at.y.to_fixed(1)}" text-anchor="{spot.anchor.name}">{words}</text>
+    <text x="{x.to_fixed(1)}" y="{y.to_fixed(1)}" text-anchor="{length.spot.anchor.name}">{length.words}</text>
     """
 }
 
@@ -130,7 +102,7 @@ fn picture(frame: Frame, corners: [Corner], marks: [Html]) -> Html {
 
 fn in_svg(shapes: Html) -> Html {
   """
-    <svg class="sketch" viewBox="0 0 280 190" role="img" aria-label="Sketch of the room">
+    <svg class="sketch" viewBox="0 0 {width} {height}" role="img" aria-label="Sketch of the room">
     {shapes}</svg>
     """
 }

@@ -3,6 +3,7 @@ import ./area { corners_at }
 
 test "a room is drawn to scale, with y upward" {
   svg = of_room(corners_at([(0, 0), (120, 0), (0, 150)])).into_text()
+  expect svg.contains(`viewBox="0 0 280 190"`)
   expect svg.contains(`points="80.0,170.0 200.0,170.0 80.0,20.0"`)
   expect svg.contains(">10\u{2032}<")
     and svg.contains(">≈16\u{2032}<")
