@@ -8,8 +8,7 @@ import server/http { MaybeStaff, SignedIn, Staff }
 import server/owned
 import server/row_ids { Id }
 import server/tables
-import ./outline { Outline }
-import ./pricing { CentsPerSqFt, Room }
+import ./pricing { CentsPerSqFt }
 
 // ## Callers
 
@@ -23,22 +22,6 @@ pub Role is Json
 
 pub type Rates {}
 pub data Rate is Json, Row { id: Id<Rates>, name: Text, cents_per_sq_ft: CentsPerSqFt }
-
-pub fn Rate.applied_to(self, room_name: Str, take outline: Outline, take measured: Text?) -> Room {
-  Room { name: room_name, outline, measured, service: @name, cents_per_sq_ft: @cents_per_sq_ft }
-}
-
-pub spec fn has_rate(price_list: [Rate], rate_id: Int) -> Bool {
-  any rate in price_list { rate.id.value == rate_id }
-}
-
-pub spec fn is_at_rate(room: Room, price_list: [Rate], rate_id: Int) -> Bool {
-  any rate in price_list {
-    rate.id.value == rate_id
-      and room.service == rate.name
-      and room.cents_per_sq_ft == rate.cents_per_sq_ft
-  }
-}
 
 Rates is tables.Unowned {
   name = "rate"

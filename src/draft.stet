@@ -11,6 +11,7 @@ import ./outline { EdgePair }
 import ./plan { Fault, Plan }
 import ./pricing { Bill, CentsPerSqFt, Room, max_rooms }
 import ./quotes { Job, Quote }
+import ./rates
 import ./typed_corners
 
 // These are the names that a browser posts, so they have to stay. `name`, `rate` and `corners` are
@@ -102,7 +103,7 @@ pub spec fn TypedRoom.asks_for(self, room: Room, price_list: [Rate]) -> Bool {
     and @plan() returns sent
     and sent.draws(room)
     and @rate.to_int() is some(rate_id)
-    and access.is_at_rate(room, price_list, rate_id)
+    and rates.is_at_rate(room, price_list, rate_id)
 }
 
 pub spec fn TypedRoom.is_valid(self, price_list: [Rate]) -> Bool {
@@ -110,7 +111,7 @@ pub spec fn TypedRoom.is_valid(self, price_list: [Rate]) -> Bool {
     and @plan() returns sent
     and sent.draws_a_room()
     and @rate.to_int() is some(rate_id)
-    and access.has_rate(price_list, rate_id)
+    and rates.has_rate(price_list, rate_id)
 }
 
 pub spec fn TypedRoom.crosses_itself(self) -> Bool {
@@ -149,7 +150,7 @@ pub fn TypedRoom.judge(self, price_list: [Rate]) -> Verdict {
 
   name = as_label(@name) else return :bad_name
   rate = price_list.first_where(rate => @rate.to_int() == rate.id.value) else return :no_service
-  :good(rate.applied_to(name, checked, given.measured_text()))
+  :good(rates.room_at(rate, name, checked, given.measured_text()))
 }
 
 // `was_cents` is the room's full price, if the job has a discount.

@@ -54,7 +54,7 @@ fn NewRoom.plan(self) -> Plan {
 }
 
 spec fn NewRoom.is_valid(self, price_list: [Rate]) -> Bool {
-  @plan() returns sent and sent.draws_a_room() and access.has_rate(price_list, @rate_id)
+  @plan() returns sent and sent.draws_a_room() and rates.has_rate(price_list, @rate_id)
 }
 
 spec fn NewRoom.crosses_itself(self) -> Bool { @plan() returns sent and sent.crosses_itself() }
@@ -63,7 +63,7 @@ spec fn NewRoom.asks_for(self, room: Room, price_list: [Rate]) -> Bool {
   room.name == @name
     and @plan() returns sent
     and sent.draws(room)
-    and access.is_at_rate(room, price_list, @rate_id)
+    and rates.is_at_rate(room, price_list, @rate_id)
 }
 
 spec fn NewQuote.asks_for(self, job: Job, price_list: [Rate]) -> Bool {
@@ -135,7 +135,7 @@ fn checked_room(number: Int, new: NewRoom, price_list: [Rate]) -> Room {
     new,
     "its rate isn't on the price list",
   )
-  rate.applied_to(new.name, checked, given.measured_text())
+  rates.room_at(rate, new.name, checked, given.measured_text())
 }
 
 fn refusal(take e: error.Error, number: Int, room: NewRoom, why: Text) -> error.Error {

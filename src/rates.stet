@@ -8,7 +8,8 @@ import server/row
 import server/verbs { Verbs }
 import ./access { Rate }
 import ./label { Label }
-import ./pricing { CentsPerSqFt }
+import ./outline { Outline }
+import ./pricing { CentsPerSqFt, Room }
 
 pub fn add_routes(edit router: http.Router<Text>) {
   router.query("GET /api/rates", list_rates)
@@ -44,4 +45,22 @@ fn replace_rate(staff: Staff<Text>, edit tx: Tx, id: Int, new: NewRate) -> Rate 
 
 fn delete_rate(staff: Staff<Text>, edit tx: Tx, id: Int) {
   tx.must_change("delete from {access.rates_for_staff(staff)} where id = {id}")
+}
+
+// ## A room at a rate
+
+pub fn room_at(rate: Rate, name: Str, take outline: Outline, take measured: Text?) -> Room {
+  Room { name, outline, measured, service: rate.name, cents_per_sq_ft: rate.cents_per_sq_ft }
+}
+
+pub spec fn has_rate(price_list: [Rate], rate_id: Int) -> Bool {
+  any rate in price_list { rate.id.value == rate_id }
+}
+
+pub spec fn is_at_rate(room: Room, price_list: [Rate], rate_id: Int) -> Bool {
+  any rate in price_list {
+    rate.id.value == rate_id
+      and room.service == rate.name
+      and room.cents_per_sq_ft == rate.cents_per_sq_ft
+  }
 }
