@@ -1,5 +1,12 @@
 // Who is calling, and which rows they may reach. A statement takes each table from one of these
-// functions, and the library adds the owner's condition, so a handler can't forget it.
+// functions, so a handler can't forget whose rows it may have. They give out three kinds of reach:
+//
+// - An estimator has their own quotes, to which the library adds the owner's condition, and can
+//   read the price list.
+// - The office can also read every quote, and change the price list.
+// - Startup, which has no caller, can give anyone's quote its search keys.
+//
+// main.stet claims that nothing else reaches other people's rows.
 
 import json { Json }
 import sql { Row }
@@ -129,12 +136,15 @@ pub fn visible_keys(user: MaybeStaff<Text>) -> sql.Rows<Keys> {
   Keys.under(Quotes.as_parents(user.caller.owner())).readable()
 }
 
-// What a quote's keys are made from.
+// ## Everyone's rows, at startup
+// These opt out of the owner's condition, to give keys to the quotes that an older build saved.
+// They test nobody's rights, so only search_keys.add_missing may call them.
+
+// All that startup can read of a quote, which is what its keys are made from.
 pub data Searchable is Row { id: Int, customer: Text, address: Text?, estimator: Text }
 
 data Keyed is Row { quote_id: Int }
 
-// These two reach every estimator's quotes, and are only for adding the missing keys at startup.
 pub fn quotes_without_keys() -> sql.Rows<Searchable> {
   keyed = Keys.whole(Quotes.whole()).any_owner_read<Keyed>("true")
   Quotes.whole().any_owner_read<Searchable>(

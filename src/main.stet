@@ -27,6 +27,8 @@ import ./search_keys
 import ./search_page
 import ./sign_in_pages
 
+// ## What can save a quote
+
 // A job is only saved by these two handlers, which each prove that it's the one that was sent.
 claim never uses quotes.issue except [quote_api.add_quote, quote_form.submit]
 
@@ -39,7 +41,13 @@ claim never uses Db.write except [
   search_keys.add_missing,
 ]
 
-// Only these reach a whole table. The first three prove that they give an estimator just their own.
+// ## What can reach other people's rows
+// There are two ways, and access.stet has both.
+
+// One is for staff, and an estimator isn't staff. The first three of these prove that they give an
+// estimator just their own rows.
+claim before http.serve(config: given) { given.staff_role > Int(Role.estimator) }
+
 claim never uses owned.Whole.for_staff except [
   access.visible_quotes,
   access.visible_lines,
@@ -47,12 +55,11 @@ claim never uses owned.Whole.for_staff except [
   access.rates_for_staff,
 ]
 
-// Apart from these opt-outs, which are for a step that has no caller, and returns nothing.
+// The other is for adding the missing search keys at startup, which returns nothing.
 claim never uses owned.Whole.any_owner_read except [search_keys.add_missing]
 claim never uses owned.Whole.any_owner_insert except [search_keys.add_missing]
 
-// And an estimator isn't staff.
-claim before http.serve(config: given) { given.staff_role > Int(Role.estimator) }
+// ## The server
 
 fn add_routes(edit router: http.Router<Text>) {
   people.add_routes(edit router)
