@@ -51,11 +51,11 @@ pub fn Draft.rooms(self) -> List<TypedRoom> {
 
 // Starts a draft from a saved quote. A service that has left the price list has to be picked again.
 pub fn from_quote(quote: Quote, price_list: [Rate]) -> Draft {
-  (lines, percent) = (quote.bill.lines, quote.bill.discount_percent)
+  (bill, lines) = (quote.bill, quote.bill.lines)
   Draft {
     customer: quote.heading.customer,
     address: quote.heading.address else "",
-    discount_percent: if percent == 0 { "" } else { "{percent}" },
+    discount_percent: if bill.has_discount() { "{bill.discount_percent}" } else { "" },
     name: lines.map(line => line.name),
     rate: lines.map(line => {
       if price_list.first_where(rate => rate.name == line.service) is some(rate) {

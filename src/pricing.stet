@@ -43,6 +43,8 @@ pub data Room {
   cents_per_sq_ft: CentsPerSqFt,
 }
 
+fn Room.full_price_cents(self) -> RoomCents { price(@outline.half_sq_inches(), @cents_per_sq_ft) }
+
 // A room as it's saved and printed. It has its own copy of the rate, which may change later. Its
 // price is after the discount.
 pub data Line {
@@ -110,35 +112,32 @@ pub fn Bill.of_rooms(rooms: [Room], discount_percent: Percent) -> Bill {
     every line in result.lines { line.saving_cents == 0 }
   }
 
-  at_full_price = rooms.map(line_for)
-  full = at_full_price.map(line => line.price_cents)
-  prices = discount.take_off(discount_percent, full)
-  lines = List.filled_by(rooms.size, at => Line {
-    ..at_full_price[at],
-    price_cents: prices[at],
-    saving_cents: full[at] - prices[at],
-  })
-
+  prices = discount.take_off(discount_percent, rooms.map(room => room.full_price_cents()))
+  lines = List.filled_by(rooms.size, at => line_for(rooms[at], prices[at]))
   Bill.of_lines(lines, discount_percent)
 }
 
+// It goes by the percentage, so a discount that saves nothing is still shown.
+pub fn Bill.has_discount(self) -> Bool { @discount_percent > 0 }
+
 // The full price that's shown beside a line's own, if the bill has a discount.
 pub fn Bill.was_cents(self, line: Line) -> Int? {
-  if @discount_percent == 0 { none } else { line.full_price_cents() }
+  if @has_discount() { line.full_price_cents() } else { none }
 }
 
-fn line_for(room: Room) -> Line {
+fn line_for(room: Room, price_cents: RoomCents) -> Line {
+  require price_cents <= room.full_price_cents()
   claim result.is_for(room)
+  claim result.price_cents == price_cents and result.full_price_cents() == room.full_price_cents()
 
-  floor = room.outline.half_sq_inches()
   Line {
     name: room.name,
     corners: room.outline.corners,
     measured: room.measured,
-    half_sq_inches: floor,
+    half_sq_inches: room.outline.half_sq_inches(),
     service: room.service,
     cents_per_sq_ft: room.cents_per_sq_ft,
-    price_cents: price(floor, room.cents_per_sq_ft),
-    saving_cents: 0,
+    price_cents,
+    saving_cents: room.full_price_cents() - price_cents,
   }
 }

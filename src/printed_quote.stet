@@ -54,12 +54,12 @@ fn sheet(firm_name: Str, quote: Quote) -> Html {
 }
 
 fn saving(bill: Bill) -> Html {
-  if bill.discount_percent == 0 { return "" }
+  if not bill.has_discount() { return "" }
   "<p class='saving'>Includes {bill.discount_percent}% off. You save {dollars(bill.saving_cents)}.</p>"
 }
 
 fn footnote(bill: Bill) -> Text {
-  if bill.discount_percent == 0 {
+  if not bill.has_discount() {
     return "Each room is priced from its exact area in square inches, to the nearest cent."
   }
 
