@@ -2,12 +2,11 @@
 // taken for a hit.
 must not panic
 
-import json { Json }
 import ./area { Corner }
 
 part proofs/edges
 
-pub data Edge is Json { from: Corner, to: Corner }
+pub data Edge { from: Corner, to: Corner }
 
 // ## What it means for edges to meet
 // These use no cross products, so they don't share the code's reasoning.
