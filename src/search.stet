@@ -6,7 +6,6 @@ import filters { Comparison, Filter, Operand, Value }
 import json { Json }
 import sql { Row }
 import time { Date }
-import unicode
 import server/db { Page, Tx }
 import server/db_query { FieldOf }
 import server/http { MaybeStaff }
